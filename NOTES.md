@@ -1,0 +1,23 @@
+# Notes
+
+## Open questions
+- **When is a sequence impossible?** With normal errors, no order has a probability of exactly
+  zero. Here it's impossible when no choice of years, one from each sample's 99.99% ranges, is in
+  the stated order. An order that's only unlikely is refined like any other.
+- **When does a sample run off the curve?** Here, when its measurement is beyond the curve's value
+  at either end, or less than four standard deviations short of it. It gets a flag, and ranges for
+  the part that's on the curve. If it's more than four beyond every year of the curve, any range
+  would be made up, so it's refused with the code `off_curve`.
+- **May two samples of a sequence share a year?** Here they may, since years are whole and two
+  layers can form in one.
+
+## Rules that must always hold
+1. My ranges are whole years of my curve, and never overlap.
+2. My ranges hold at least the probability that I asked for.
+3. My ranges are the likeliest years. Separate peaks are never joined across a year that was left
+   out.
+4. If my sample runs off the curve, I'm told.
+5. An impossible sequence is refused, and a possible one isn't.
+6. A sequence's ranges come from just the samples that I named, in the order that I stated,
+   whichever call arrived first.
+7. Every call gets exactly one reply, and a sample never waits for a sequence.
