@@ -1,0 +1,52 @@
+// A calibration curve, which gives the radiocarbon age of each calendar year.
+
+// IntCal20, which reaches as far back as radiocarbon dating does, spans 55,000 years.
+pub const max_span = 100_000
+
+// A calendar year, counted back from 1950 (cal BP), so a larger one is older.
+pub type Year = Int where -1_000_000 <= it <= 1_000_000
+
+// An age in radiocarbon years.
+pub type Age = F64 where -1_000_000 <= it <= 1_000_000
+
+// One standard deviation of a curve's age. A curve may be exact.
+pub type CurveError = F64 where 0 <= it <= 1_000_000
+
+pub type Point = (Year, Age, CurveError)
+
+pub type BadCurve = too_few_points | repeated_year(Year) | too_long
+
+// What the curve says of one year.
+data Reading { age: F64, error: F64 }
+
+// It has a reading for every year, from the youngest to the oldest.
+pub type Curve { pub readonly youngest: Year, readings: List<Reading> }
+  where 2 <= readings.size <= max_span + 1
+
+// Joins the points, which may come in any order, by straight lines.
+pub fn Curve.new(points: [Point]) -> Curve {
+  sorted = points.sorted_by(point => point.0)
+  if sorted.size < 2 { fail BadCurve.too_few_points }
+  (oldest, age, error) = sorted[sorted.size - 1]
+  youngest = sorted[0].0
+  if oldest - youngest > max_span { fail BadCurve.too_long }
+
+  var readings = List<Reading>()
+  for at in 1..sorted.size {
+    (start, start_age, start_error) = sorted[at - 1]
+    (end, end_age, end_error) = sorted[at]
+    if start == end { fail BadCurve.repeated_year(start) }
+    for year in start..end {
+      fraction = F64(year - start) / F64(end - start)
+      readings.push(Reading {
+        age: start_age + (end_age - start_age) * fraction,
+        error: start_error + (end_error - start_error) * fraction,
+      })
+    }
+  }
+
+  readings.push(Reading { age, error })
+  Curve { youngest, readings }
+}
+
+pub fn Curve.oldest(self) -> Int { @youngest + @readings.size - 1 }

@@ -1,0 +1,64 @@
+// These tests run the real main on a simulated network and clock.
+import server/scenarios { checkpoint, send_sigterm, write_bytes }
+
+// On this curve, a radiocarbon age is its calendar year.
+const curve_call = `{"id":"c","call":"curve","points":[[0,0,0],[2000,2000,0]]}`
+const curve_reply = `{"reply":"curve","id":"c","youngest":0,"oldest":2000}`
+
+fn with_server(scenario: fn()) {
+  scenarios.run(main, settings: ["--listen", "127.0.0.1:8090"], scenario)
+}
+
+// Sends lines on the named connection, and returns those that arrive within a second. If the server
+// then closed the connection, the last is "closed".
+fn send(connection: Str, lines: [Text]) -> List<Text> {
+  reply = write_bytes(connection, lines.map(line => line + "\n").join(""), 1s)
+  text = reply.bytes().utf8_lossy()
+  var received = text.lines().map(line => copy line)
+  if reply.is_closed() { received.push("closed") }
+  received
+}
+
+fn refusal(id: Str, code: Str, message: Str) -> Text {
+  `{"reply":"refused","id":"` + id + `","code":"` + code + `","message":"` + message + `"}`
+}
+
+test "each connection takes one curve" with scenarios {
+  with_server(() => {
+    expect send("lab", ["", curve_call + "\r"]) == [curve_reply]
+    expect send("lab", [curve_call.replace(`"c"`, `"d"`)])
+      == [refusal("d", "second_curve", "this connection already has a curve")]
+    expect send("other", [curve_call]) == [curve_reply]
+  })
+}
+
+test "a refused call leaves the connection open" with scenarios {
+  with_server(() => {
+    expect send("lab", [`{"id":"a","call":"curve","points":[]}`])
+      == [refusal("a", "bad_curve", "a curve needs at least two points")]
+    expect send("lab", [`{"id":"b","call":"curve"}`])
+      == [refusal("b", "bad_call", `\"points\": is needed`)]
+    expect send("lab", [curve_call, curve_call])
+      == [curve_reply, refusal("c", "duplicate_id", "an earlier call has this id")]
+  })
+}
+
+test "a line with no id closes the connection" with scenarios {
+  line = each("hello", "[]", `{"call":"curve"}`, `{"id":7}`, `{"id":""}`)
+  with_server(() => {
+    replies = send("lab", [line, curve_call])
+    expect replies[0].starts_with(`{"reply":"refused","code":"bad_line"`)
+    expect replies[1..] == ["closed"]
+  })
+}
+
+test "a shutdown doesn't wait for an idle client" with scenarios {
+  with_server(() => {
+    expect send("lab", [curve_call]) == [curve_reply]
+    since = checkpoint()
+    send_sigterm()
+    expect since.exit_codes() == [0]
+    elapsed_ms = checkpoint().at - since.at
+    expect elapsed_ms < 1000
+  })
+}

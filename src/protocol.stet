@@ -1,0 +1,57 @@
+// The calls and the replies. Each is a JSON object on a line of its own.
+import format { Flat }
+import json { Json }
+import ./curve { Point }
+
+// The name that a client gives a call.
+pub type Id = Text where 1 <= it.size <= 100, "must be 1 to 100 bytes"
+
+pub type Request = curve(CurveRequest)
+pub Request is Json { tag = :member("call") }
+
+pub data CurveRequest { points: List<Point> }
+
+pub type Answer = curve(CurveSpan) | refused(Refusal)
+pub Answer is Json { tag = :member("reply") }
+
+pub data CurveSpan { youngest: Int, oldest: Int }
+
+// The code is for programs, and the message is for people.
+pub data Refusal { code: Code, message: Text }
+
+pub type Code =
+  | bad_line
+  | bad_call
+  | duplicate_id
+  | over_limit
+  | server_full
+  | bad_curve
+  | second_curve
+
+// A call that's malformed apart from its id can still be answered.
+pub data Call { id: Id, content: Content }
+pub type Content = valid(Request) | malformed(reason: Text)
+
+// A reply with no id is about the whole connection.
+pub data Reply { id: Id?, answer: Answer }
+
+data IdOnly is Json { id: Id }
+data CallLine is Json { id: Id, request: Flat<Request> }
+data ReplyLine is Json { id: Id?, answer: Flat<Answer> }
+
+// Fails if the line isn't a JSON object with an id.
+pub fn parse_call(line: [u8]) -> Call fails Refusal {
+  call = json.decode_strict<CallLine>(line) catch flaw {
+    named = json.decode<IdOnly>(line) catch e { fail Refusal { code: :bad_line, message: "{e}" } }
+    return Call { id: named.id, content: :malformed("{flaw}") }
+  }
+
+  Call { id: call.id, content: :valid(call.request.value) }
+}
+
+pub fn Reply.line(self) -> Text {
+  json.encode(ReplyLine { id: @id, answer: Flat(@answer) }) + "\n"
+}
+
+// The reply that says why a connection is being closed.
+pub fn goodbye(refusal: Refusal) -> Reply { Reply { id: none, answer: :refused(refusal) } }
