@@ -1,0 +1,48 @@
+fn ranges_of(weights: [Weight], wanted: Wanted) -> Text {
+  ranges = Distribution { youngest: 100, weights }.likeliest(wanted)
+  ranges.map(range => "{range.youngest}-{range.oldest} {range.probability}").join(", ")
+}
+
+test "peaks stay apart until the year between them is needed" {
+  expect ranges_of([4, 1, 3, 2], 0.4) == "100-100 0.400000"
+  expect ranges_of([4, 1, 3, 2], 0.400001) == "100-100 0.400000, 102-102 0.300000"
+  expect ranges_of([4, 1, 3, 2], 0.9) == "100-100 0.400000, 102-103 0.500000"
+  expect ranges_of([4, 1, 3, 2], 0.900001) == "100-103 1.000000"
+}
+
+test "years that tie are all included" {
+  expect ranges_of([3, 3, 1, 3], 0.000001) == "100-101 0.600000, 103-103 0.300000"
+}
+
+test "a year with no probability is never included, and thirds still add up to 1" {
+  expect ranges_of([0, 1, 0, 1, 0, 1], 1) == "101-101 0.333334, 103-103 0.333333, 105-105 0.333333"
+}
+
+test "the largest weights don't overflow" {
+  expect ranges_of(List.filled(max_span + 1, peak_weight), 0.954) == "100-100100 1.000000"
+}
+
+test "logarithms may have any scale" {
+  offset = each(0.0, -5000.0, 5000.0)
+  logs = [-1e9, -40.0, 0.0, -1e9, -1.0, -40.0].map(log => log + offset)
+  expect Distribution.from_logs(7, logs)
+    == Distribution { youngest: 9, weights: [peak_weight, 0, 404_487_723_188] }
+}
+
+type SmallWeight = Int where 0 <= it <= 6
+type Percent = Int where 1 <= it <= 100
+
+test "a year is included just if the likelier ones fall short" (
+  drawn: [SmallWeight],
+  percent: Percent,
+) {
+  var weights: List<Weight> = [1]
+  for weight in drawn { weights.push(weight) }
+  ranges = Distribution { youngest: 0, weights }.likeliest(Probability.units(percent * 10_000))
+
+  for year, weight in weights {
+    likelier = weights.filter(other => other > weight).sum()
+    expected = if likelier * 100 < weights.sum() * percent { 1 } else { 0 }
+    expect ranges.count(range => range.youngest <= year <= range.oldest) == expected
+  }
+}
