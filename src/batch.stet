@@ -1,6 +1,9 @@
 // All that one connection has sent, and the rules for answering it. Nothing here waits.
-import ./curve { Curve, Point, max_span }
-import ./protocol { Answer, Call, Content, CurveSpan, Id, Refusal, Reply }
+import ./curve { Curve, Measurement, Point, max_span }
+import ./dating
+import ./protocol {
+  Answer, Call, Content, CurveSpan, Id, Refusal, Reply, SampleDate, SampleRequest,
+}
 
 pub const max_calls = 100_000
 
@@ -25,6 +28,7 @@ pub fn Batch.receive(edit self, call: Call) -> Reply fails Refusal {
 fn Batch.answer(edit self, content: Content) -> Answer fails Refusal {
   match content {
     :valid(:curve(request)) => :curve(@set_curve(request.points))
+    :valid(:sample(request)) => :sample(@date_sample(request))
     :malformed(reason) => fail Refusal { code: :bad_call, message: reason }
   }
 }
@@ -48,4 +52,10 @@ fn Batch.set_curve(edit self, points: [Point]) -> CurveSpan fails Refusal {
   span = CurveSpan { youngest: supplied.youngest, oldest: supplied.oldest() }
   @curve = supplied
   span
+}
+
+fn Batch.date_sample(self, request: SampleRequest) -> SampleDate fails Refusal {
+  calibration = @curve else fail Refusal { code: :no_curve, message: "send a curve first" }
+  alone = dating.calibrate(calibration, Measurement { age: request.age, error: request.error })
+  SampleDate { ranges: alone.likeliest(protocol.wanted(request.probability)) }
 }

@@ -14,6 +14,11 @@ pub type CurveError = F64 where 0 <= it <= 1_000_000
 
 pub type Point = (Year, Age, CurveError)
 
+// One standard deviation of a sample's age.
+pub type SampleError = F64 where 0.001 <= it <= 1_000_000
+
+pub data Measurement { age: Age, error: SampleError }
+
 pub type BadCurve = too_few_points | repeated_year(Year) | too_long
 
 // What the curve says of one year.
@@ -50,3 +55,16 @@ pub fn Curve.new(points: [Point]) -> Curve {
 }
 
 pub fn Curve.oldest(self) -> Int { @youngest + @readings.size - 1 }
+
+// Returns the logarithm of the measurement's normal density in each year, apart from a constant.
+pub fn Curve.log_likelihoods(self, measurement: Measurement) -> List<F64> {
+  @readings.map(reading => {
+    variance = reading.variance(measurement)
+    gap = measurement.age - reading.age
+    -0.5 * (gap * gap / variance + variance.ln())
+  })
+}
+
+fn Reading.variance(self, measurement: Measurement) -> F64 {
+  @error * @error + measurement.error * measurement.error
+}

@@ -32,6 +32,17 @@ test "each connection takes one curve" with scenarios {
   })
 }
 
+test "a sample is answered at once, if there's a curve" with scenarios {
+  with_server(() => {
+    expect send("lab", [`{"id":"a","call":"sample","age":1000,"error":50}`, curve_call])
+      == [refusal("a", "no_curve", "send a curve first"), curve_reply]
+    expect send("lab", [`{"id":"b","call":"sample","age":1000,"error":50}`]) == [
+      `{"reply":"sample","id":"b",`
+        + `"ranges":[{"youngest":900,"oldest":1100,"probability":0.955572}]}`,
+    ]
+  })
+}
+
 test "a refused call leaves the connection open" with scenarios {
   with_server(() => {
     expect send("lab", [`{"id":"a","call":"curve","points":[]}`])

@@ -1,20 +1,28 @@
 // The calls and the replies. Each is a JSON object on a line of its own.
 import format { Flat }
 import json { Json }
-import ./curve { Point }
+import ./curve { Age, Point, SampleError }
+import ./ranges { Probability, Range, Wanted }
 
 // The name that a client gives a call.
 pub type Id = Text where 1 <= it.size <= 100, "must be 1 to 100 bytes"
 
-pub type Request = curve(CurveRequest)
+// A probability as a client sends it, with any number of digits.
+pub type Fraction = F64 where 0 < it <= 1, "must be above 0 and at most 1"
+
+const two_sigma: Fraction = 0.954
+
+pub type Request = curve(CurveRequest) | sample(SampleRequest)
 pub Request is Json { tag = :member("call") }
 
 pub data CurveRequest { points: List<Point> }
+pub data SampleRequest { age: Age, error: SampleError, probability: Fraction = two_sigma }
 
-pub type Answer = curve(CurveSpan) | refused(Refusal)
+pub type Answer = curve(CurveSpan) | sample(SampleDate) | refused(Refusal)
 pub Answer is Json { tag = :member("reply") }
 
 pub data CurveSpan { youngest: Int, oldest: Int }
+pub data SampleDate { ranges: List<Range> }
 
 // The code is for programs, and the message is for people.
 pub data Refusal { code: Code, message: Text }
@@ -27,6 +35,7 @@ pub type Code =
   | server_full
   | bad_curve
   | second_curve
+  | no_curve
 
 // A call that's malformed apart from its id can still be answered.
 pub data Call { id: Id, content: Content }
@@ -47,6 +56,11 @@ pub fn parse_call(line: [u8]) -> Call fails Refusal {
   }
 
   Call { id: call.id, content: :valid(call.request.value) }
+}
+
+// Rounds up, so that ranges never hold less than the client asked for.
+pub fn wanted(probability: Fraction) -> Wanted {
+  Probability.from_float(probability, :ceiling) else panic("it's at most 1")
 }
 
 pub fn Reply.line(self) -> Text {

@@ -1,0 +1,28 @@
+fn flaw_in(fields: Str) -> Text {
+  match parse_call(`{"id":"a",` + fields + `}`).content {
+    :valid(_) => "none"
+    :malformed(reason) => reason
+  }
+}
+
+test "a sample's numbers are checked as they come in" {
+  expect flaw_in(`"call":"sample","age":-20.5,"error":2e1,"probability":1`) == "none"
+  expect flaw_in(`"call":"sample","error":1,"age":` + each("1e999", `"NaN"`, "null", "1000001"))
+    .starts_with(`"age"`)
+  expect flaw_in(`"call":"sample","age":1,"error":` + each("0", "-1", "1e-200"))
+    .starts_with(`"error"`)
+  expect flaw_in(`"call":"sample","age":1,"error":1,"probability":` + each("0", "95.4"))
+    == `"probability": must be above 0 and at most 1`
+}
+
+test "a misspelled field isn't ignored" {
+  expect flaw_in(`"call":"sample","age":1,"error":1,"probabilty":0.99`).contains("probabilty")
+}
+
+test "a probability is rounded up, but only if it has too many digits" {
+  expect wanted(0.954) == 0.954
+  expect wanted(0.1) == 0.1
+  expect wanted(0.6826894921370859) == 0.68269
+  expect wanted(1e-300) == 0.000001
+  expect wanted(0.9999999) == 1
+}
