@@ -56,6 +56,17 @@ fn Batch.set_curve(edit self, points: [Point]) -> CurveSpan fails Refusal {
 
 fn Batch.date_sample(self, request: SampleRequest) -> SampleDate fails Refusal {
   calibration = @curve else fail Refusal { code: :no_curve, message: "send a curve first" }
-  alone = dating.calibrate(calibration, Measurement { age: request.age, error: request.error })
-  SampleDate { ranges: alone.likeliest(protocol.wanted(request.probability)) }
+  measurement = Measurement { age: request.age, error: request.error }
+  if calibration.end_missed(measurement) is some(end) {
+    fail Refusal {
+      code: :off_curve,
+      message: "the sample is wholly beyond the curve's {end.name} end",
+    }
+  }
+
+  alone = dating.calibrate(calibration, measurement)
+  SampleDate {
+    off_curve: calibration.ends_run_off(measurement),
+    ranges: alone.likeliest(protocol.wanted(request.probability)),
+  }
 }

@@ -3,6 +3,9 @@
 // IntCal20, which reaches as far back as radiocarbon dating does, spans 55,000 years.
 pub const max_span = 100_000
 
+// A measurement fits a year if it's within this many standard deviations of the curve there.
+const max_deviations = 4.0
+
 // A calendar year, counted back from 1950 (cal BP), so a larger one is older.
 pub type Year = Int where -1_000_000 <= it <= 1_000_000
 
@@ -18,6 +21,8 @@ pub type Point = (Year, Age, CurveError)
 pub type SampleError = F64 where 0.001 <= it <= 1_000_000
 
 pub data Measurement { age: Age, error: SampleError }
+
+pub type End = young | old
 
 pub type BadCurve = too_few_points | repeated_year(Year) | too_long
 
@@ -63,6 +68,30 @@ pub fn Curve.log_likelihoods(self, measurement: Measurement) -> List<F64> {
     gap = measurement.age - reading.age
     -0.5 * (gap * gap / variance + variance.ln())
   })
+}
+
+// Returns the ends beyond which the sample may lie. Ages go on rising past the old end and falling
+// past the young one, so a measurement that's beyond an end's age counts, however far beyond.
+pub fn Curve.ends_run_off(self, measurement: Measurement) -> List<End> {
+  End.all.filter(end => match end {
+    :young => not @readings[0].is_too_young_for(measurement)
+    :old => not @readings[@readings.size - 1].is_too_old_for(measurement)
+  })
+}
+
+// Returns the end beyond which the sample must lie, if no part of the curve reaches it.
+pub fn Curve.end_missed(self, measurement: Measurement) -> End? {
+  if @readings.all(reading => reading.is_too_old_for(measurement)) { return :young }
+  if @readings.all(reading => reading.is_too_young_for(measurement)) { return :old }
+  none
+}
+
+fn Reading.is_too_young_for(self, measurement: Measurement) -> Bool {
+  measurement.age - @age > max_deviations * @variance(measurement).sqrt()
+}
+
+fn Reading.is_too_old_for(self, measurement: Measurement) -> Bool {
+  @age - measurement.age > max_deviations * @variance(measurement).sqrt()
 }
 
 fn Reading.variance(self, measurement: Measurement) -> F64 {

@@ -30,3 +30,20 @@ test "of two years that fit exactly, the one where the curve is surer is likelie
   expect likeliest.map(range => (range.youngest, range.oldest)) == [(0, 0)]
   expect F64(likeliest[0].probability).is_near(5.0 / 8.0, 2e-6)
 }
+
+type DrawnAge = Int where 0 <= it <= 1000
+type DrawnError = Int where 1 <= it <= 100
+
+test "a sample that isn't flagged would gain no years from a longer curve" (
+  age: DrawnAge,
+  error: DrawnError,
+) {
+  measurement = Measurement { age: F64(age), error: F64(error) }
+  flags = Curve([(0, 0.0, 5.0), (1000, 1000.0, 5.0)]).ends_run_off(measurement)
+  longer = Curve([(-1000, -1000.0, 5.0), (2000, 2000.0, 5.0)])
+
+  for range in calibrate(longer, measurement).likeliest(0.9999) {
+    expect range.youngest >= 0 or flags.has(:young)
+    expect range.oldest <= 1000 or flags.has(:old)
+  }
+}

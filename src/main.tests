@@ -19,6 +19,10 @@ fn send(connection: Str, lines: [Text]) -> List<Text> {
   received
 }
 
+fn sample_call(id: Str, age: Int) -> Text {
+  `{"id":"` + id + `","call":"sample","error":50,"age":` + "{age}" + `}`
+}
+
 fn refusal(id: Str, code: Str, message: Str) -> Text {
   `{"reply":"refused","id":"` + id + `","code":"` + code + `","message":"` + message + `"}`
 }
@@ -37,9 +41,25 @@ test "a sample is answered at once, if there's a curve" with scenarios {
     expect send("lab", [`{"id":"a","call":"sample","age":1000,"error":50}`, curve_call])
       == [refusal("a", "no_curve", "send a curve first"), curve_reply]
     expect send("lab", [`{"id":"b","call":"sample","age":1000,"error":50}`]) == [
-      `{"reply":"sample","id":"b",`
+      `{"reply":"sample","id":"b","off_curve":[],`
         + `"ranges":[{"youngest":900,"oldest":1100,"probability":0.955572}]}`,
     ]
+  })
+}
+
+test "a sample that runs off the curve is flagged, and one that misses it has no ranges"
+    with scenarios {
+  with_server(() => {
+    replies = send("lab", [
+      curve_call,
+      sample_call("a", 30),
+      sample_call("b", 2100),
+      sample_call("d", 2500),
+    ])
+    expect replies[1].contains(`"off_curve":["young"],"ranges":[{"youngest":0,`)
+    expect replies[2].contains(`"off_curve":["old"]`) and replies[2].contains(`"oldest":2000,`)
+    expect replies[3]
+      == refusal("d", "off_curve", "the sample is wholly beyond the curve's old end")
   })
 }
 

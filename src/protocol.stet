@@ -1,7 +1,7 @@
 // The calls and the replies. Each is a JSON object on a line of its own.
 import format { Flat }
 import json { Json }
-import ./curve { Age, Point, SampleError }
+import ./curve { Age, End, Point, SampleError }
 import ./ranges { Probability, Range, Wanted }
 
 // The name that a client gives a call.
@@ -22,7 +22,7 @@ pub type Answer = curve(CurveSpan) | sample(SampleDate) | refused(Refusal)
 pub Answer is Json { tag = :member("reply") }
 
 pub data CurveSpan { youngest: Int, oldest: Int }
-pub data SampleDate { ranges: List<Range> }
+pub data SampleDate { off_curve: List<End>, ranges: List<Range> }
 
 // The code is for programs, and the message is for people.
 pub data Refusal { code: Code, message: Text }
@@ -36,6 +36,7 @@ pub type Code =
   | bad_curve
   | second_curve
   | no_curve
+  | off_curve
 
 // A call that's malformed apart from its id can still be answered.
 pub data Call { id: Id, content: Content }
