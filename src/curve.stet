@@ -61,6 +61,8 @@ pub fn Curve.new(points: [Point]) -> Curve {
 
 pub fn Curve.oldest(self) -> Int { @youngest + @readings.size - 1 }
 
+pub fn Curve.year_count(self) -> Size { @readings.size }
+
 // Returns the logarithm of the measurement's normal density in each year, apart from a constant.
 pub fn Curve.log_likelihoods(self, measurement: Measurement) -> List<F64> {
   @readings.map(reading => {

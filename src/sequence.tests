@@ -1,0 +1,85 @@
+import ./curve { Age, Point }
+
+fn straight_curve() -> Curve { Curve([(0, 0.0, 0.0), (400, 400.0, 0.0)]) }
+
+fn aged(age: Age) -> Measurement { Measurement { age, error: 10.0 } }
+
+fn years_of(likeliest: [Range]) -> List<(Int, Int)> {
+  likeliest.map(range => (range.youngest, range.oldest))
+}
+
+test "neighbors pick one of a sample's three peaks" {
+  wiggle = Curve([(0, 0.0, 0.0), (300, 300.0, 0.0), (500, 100.0, 0.0), (900, 500.0, 0.0)])
+  expect dating.calibrate(wiggle, aged(200.0)).likeliest(0.954).size == 3
+
+  // An age of 300 is at 300 or 700, and one of 100 is at 100 or 500.
+  refined = refine(wiggle, [aged(100.0), aged(200.0), aged(300.0)], 0.954)
+  expect refined.map(years_of) == [[(480, 520)], [(380, 420)], [(280, 320)]]
+}
+
+test "a sequence of one changes nothing" {
+  alone = dating.calibrate(straight_curve(), aged(123.4)).likeliest(0.683)
+  expect refine(straight_curve(), [aged(123.4)], 0.683) == [alone]
+}
+
+test "a reversal is refused once the 99.99% ranges, of 39 years each way, no longer meet" {
+  expect refine(straight_curve(), [aged(300.0), aged(100.0), aged(178.0)], 0.954).size == 3
+  expect refine(straight_curve(), [aged(300.0), aged(100.0), aged(179.0)], 0.954) fails :impossible(
+    2
+  )
+}
+
+test "a long sequence under strain doesn't underflow" {
+  // Each sample is pushed 3.5 standard deviations, so the whole has a likelihood of about e^-1225.
+  samples = List.filled(100, aged(165.0)) + List.filled(100, aged(235.0))
+  refined = refine(straight_curve(), samples, 0.954)
+  expect years_of(refined[99]) == [(199, 201)]
+
+  // The sequence is its own mirror image, though its blocks aren't.
+  for at, likeliest in refined {
+    mirrored = refined[199 - at].map(range => (400 - range.oldest, 400 - range.youngest))
+    expect years_of(likeliest) == mirrored
+  }
+}
+
+test "a sequence with too many ranges is refused" {
+  zigzag = Curve(List<Point>.filled_by(2000, year => (year, F64(year % 2 * 1000), 0.0)))
+  expect refine(zigzag, List.filled(101, aged(0.0)), 0.954) fails :too_many_ranges
+}
+
+type DrawnAge = Int where 0 <= it <= 40
+type DrawnError = Int where 10 <= it <= 30
+
+test "three samples match a sum over every ordered choice of years" (
+  readings: [(DrawnAge, DrawnError); 7],
+  samples: [(DrawnAge, DrawnError); 3],
+) {
+  densities = samples.map(((age, error)) => readings.map(((curve_age, curve_error)) => {
+    sigma = F64(error).hypot(F64(curve_error))
+    (-(F64(age - curve_age) / sigma).powi(2) / 2).exp() / sigma
+  }))
+
+  var expected = List.filled(3, List.filled(7, 0.0)), total = 0.0
+  for deepest in 0..7 {
+    for middle in 0..=deepest {
+      for top in 0..=middle {
+        joint = densities[0][deepest] * densities[1][middle] * densities[2][top]
+        for at, year in [deepest, middle, top] { expected[at][year] += joint }
+        total += joint
+      }
+    }
+  }
+
+  points = List<Point>.filled_by(7, year => (year, F64(readings[year].0), F64(readings[year].1)))
+  measurements = samples.map(((age, error)) => Measurement { age: F64(age), error: F64(error) })
+  for at, likeliest in refine(Curve(points), measurements, 0.683) {
+    var held = 0.0
+    for range in likeliest {
+      share = expected[at][range.youngest..=range.oldest].sum() / total
+      expect (F64(range.probability) - share).abs() < 2e-6
+      held += share
+    }
+
+    expect held >= 0.683
+  }
+}
