@@ -1,34 +1,65 @@
 // All that one connection has sent, and the rules for answering it. Nothing here waits.
+//
+// A sequence call is *waiting* until its samples have been dated, and then its group is *ready* to
+// be refined. Any other call is answered as it's received.
 import ./curve { Curve, Measurement, Point, max_span }
 import ./dating
+import ./group { Group, Member }
 import ./protocol {
-  Answer, Call, Content, CurveSpan, Id, Refusal, Reply, SampleDate, SampleRequest,
+  Answer, Call, CurveSpan, Id, Refusal, Reply, SampleDate, SampleRequest, SequenceRequest,
 }
 
-pub const max_calls = 100_000
+const max_calls = 100_000
+const max_names = 100_000  // in all of a connection's sequences together
 
-pub type Batch { curve: Curve? = none, ids: Set<Id> = Set() }
+// A call is undated if it was refused, or wasn't a sample.
+type Outcome = dated(Measurement) | undated
+
+pub type Batch {
+  curve: Frozen<Curve>? = none,
+  calls: Map<Id, Outcome> = Map(),
+  name_count: Int = 0,
+  waiting: Map<Id, SequenceRequest> = Map(),
+  named_by: Map<Id, List<Id>> = Map(),  // the sequences that name each call that's yet to arrive
+  ready: Deque<Group> = Deque(),
+}
 
 pub fn Batch.new() -> Batch { Batch {} }
 
-// Returns the call's reply. Fails if the batch can take no more calls.
-pub fn Batch.receive(edit self, call: Call) -> Reply fails Refusal {
-  if @ids.size >= max_calls {
+// Returns the replies that are now due: the call's own, and a refusal for each sequence that it
+// spoils. Fails if the batch can take no more calls.
+pub fn Batch.receive(edit self, call: Call) -> List<Reply> fails Refusal {
+  if @calls.size >= max_calls {
     fail Refusal { code: :over_limit, message: "a connection may make {max_calls} calls" }
   }
 
-  if not @ids.add(call.id) {
-    refusal = Refusal { code: :duplicate_id, message: "an earlier call has this id" }
-    return Reply { id: call.id, answer: :refused(refusal) }
+  if @calls.has(call.id) {
+    return [protocol.refuse(call.id, :duplicate_id, "an earlier call has this id")]
   }
 
-  Reply { id: call.id, answer: @answer(call.content) catch refusal { :refused(refusal) } }
+  @calls[call.id] = :undated
+  var replies = List<Reply>()
+  answer = @accept(call) catch refusal { Answer.refused(refusal) }
+  if answer is some(due) { replies.push(Reply { id: call.id, answer: due }) }
+
+  // A new sequence may already have all its samples.
+  @settle(call.id, edit replies)
+  for id in @named_by.swap_remove(call.id) else [] { @settle(id, edit replies) }
+  replies
 }
 
-fn Batch.answer(edit self, content: Content) -> Answer fails Refusal {
-  match content {
+// Removes the group that has been ready for longest. The caller owes it a reply.
+pub fn Batch.next_group(edit self) -> Group? { @ready.pop_front() }
+
+// Returns none for a sequence, which is left waiting.
+fn Batch.accept(edit self, call: Call) -> Answer? fails Refusal {
+  match call.content {
     :valid(:curve(request)) => :curve(@set_curve(request.points))
-    :valid(:sample(request)) => :sample(@date_sample(request))
+    :valid(:sample(request)) => :sample(@date_sample(call.id, request))
+    :valid(:sequence(request)) => {
+      @add_sequence(call.id, request)
+      none
+    }
     :malformed(reason) => fail Refusal { code: :bad_call, message: reason }
   }
 }
@@ -50,11 +81,11 @@ fn Batch.set_curve(edit self, points: [Point]) -> CurveSpan fails Refusal {
   }
 
   span = CurveSpan { youngest: supplied.youngest, oldest: supplied.oldest() }
-  @curve = supplied
+  @curve = Frozen.of(supplied)
   span
 }
 
-fn Batch.date_sample(self, request: SampleRequest) -> SampleDate fails Refusal {
+fn Batch.date_sample(edit self, id: Id, request: SampleRequest) -> SampleDate fails Refusal {
   calibration = @curve else fail Refusal { code: :no_curve, message: "send a curve first" }
   measurement = Measurement { age: request.age, error: request.error }
   if calibration.end_missed(measurement) is some(end) {
@@ -64,9 +95,60 @@ fn Batch.date_sample(self, request: SampleRequest) -> SampleDate fails Refusal {
     }
   }
 
+  @calls[id] = :dated(measurement)
   alone = dating.calibrate(calibration, measurement)
   SampleDate {
     off_curve: calibration.ends_run_off(measurement),
     ranges: alone.likeliest(protocol.wanted(request.probability)),
   }
+}
+
+fn Batch.add_sequence(edit self, id: Id, request: SequenceRequest) fails Refusal {
+  names = request.deepest_first
+  if Set.of(names).size < names.size {
+    fail Refusal { code: :bad_call, message: "a sequence can't name a sample twice" }
+  }
+
+  if @name_count + names.size > max_names {
+    fail Refusal { code: :over_limit, message: "sequences may name {max_names} samples in all" }
+  }
+
+  @name_count += names.size
+  @waiting[id] = request
+  for name in names {
+    if not @calls.has(name) { @named_by.get_or_insert(name, []).push(id) }
+  }
+}
+
+// If this call is a waiting sequence, refuses it or makes it ready, as soon as either is possible.
+fn Batch.settle(edit self, id: Id, edit replies: List<Reply>) {
+  request = @waiting.get(id) else return
+  match @gather(request.deepest_first) {
+    :incomplete => return
+    :spoiled(name) => {
+      replies.push(protocol.refuse(id, :bad_member, "{name} was refused, or isn't a sample"))
+    }
+    :complete(members) => @ready.push_back(Group {
+      id,
+      curve: @curve else panic("a sample can't be dated without a curve"),
+      members,
+      wanted: protocol.wanted(request.probability),
+    })
+  }
+
+  @waiting.swap_remove(id)
+}
+
+type Gathered = complete(List<Member>) | incomplete | spoiled(Id)
+
+fn Batch.gather(self, names: [Id]) -> Gathered {
+  var members = List<Member>()
+  for id in names {
+    match @calls.get(id) else continue {
+      :dated(measurement) => members.push(Member { id, measurement })
+      :undated => return :spoiled(id)
+    }
+  }
+
+  if members.size == names.size { :complete(members) } else { :incomplete }
 }

@@ -1,4 +1,5 @@
 // These tests run the real main on a simulated network and clock.
+import json
 import server/scenarios { checkpoint, send_sigterm, write_bytes }
 
 // On this curve, a radiocarbon age is its calendar year.
@@ -21,6 +22,10 @@ fn send(connection: Str, lines: [Text]) -> List<Text> {
 
 fn sample_call(id: Str, age: Int) -> Text {
   `{"id":"` + id + `","call":"sample","error":50,"age":` + "{age}" + `}`
+}
+
+fn sequence_call(id: Str, names: List<Text>) -> Text {
+  `{"id":"` + id + `","call":"sequence","deepest_first":` + json.encode(names) + `}`
 }
 
 fn refusal(id: Str, code: Str, message: Str) -> Text {
@@ -60,6 +65,22 @@ test "a sample that runs off the curve is flagged, and one that misses it has no
     expect replies[2].contains(`"off_curve":["old"]`) and replies[2].contains(`"oldest":2000,`)
     expect replies[3]
       == refusal("d", "off_curve", "the sample is wholly beyond the curve's old end")
+  })
+}
+
+test "a sequence is answered when its last sample arrives, and keeps their flags" with scenarios {
+  with_server(() => {
+    expect send("lab", [curve_call, sequence_call("s", ["a", "b"])]) == [curve_reply]
+    expect send("lab", [sample_call("b", 30)]).size == 1
+    expect send("lab", [sample_call("a", 1000)])[1..] == [
+      `{"reply":"sequence","id":"s","samples":[`
+        + `{"id":"a","off_curve":[],`
+        + `"ranges":[{"youngest":900,"oldest":1100,"probability":0.955572}]},`
+        + `{"id":"b","off_curve":["young"],`
+        + `"ranges":[{"youngest":0,"oldest":122,"probability":0.955896}]}]}`,
+    ]
+    expect send("lab", [sequence_call("t", ["b", "a"])])
+      == [refusal("t", "impossible_sequence", "a is too old to lie above the samples before it")]
   })
 }
 

@@ -7,22 +7,28 @@ import ./ranges { Probability, Range, Wanted }
 // The name that a client gives a call.
 pub type Id = Text where 1 <= it.size <= 100, "must be 1 to 100 bytes"
 
+// The ids of a sequence's sample calls.
+pub type Names = List<Id> where 1 <= it.size <= 1000, "must name 1 to 1000 samples"
+
 // A probability as a client sends it, with any number of digits.
 pub type Fraction = F64 where 0 < it <= 1, "must be above 0 and at most 1"
 
 const two_sigma: Fraction = 0.954
 
-pub type Request = curve(CurveRequest) | sample(SampleRequest)
+pub type Request = curve(CurveRequest) | sample(SampleRequest) | sequence(SequenceRequest)
 pub Request is Json { tag = :member("call") }
 
 pub data CurveRequest { points: List<Point> }
 pub data SampleRequest { age: Age, error: SampleError, probability: Fraction = two_sigma }
+pub data SequenceRequest { deepest_first: Names, probability: Fraction = two_sigma }
 
-pub type Answer = curve(CurveSpan) | sample(SampleDate) | refused(Refusal)
+pub type Answer = curve(CurveSpan) | sample(SampleDate) | sequence(SequenceDates) | refused(Refusal)
 pub Answer is Json { tag = :member("reply") }
 
 pub data CurveSpan { youngest: Int, oldest: Int }
 pub data SampleDate { off_curve: List<End>, ranges: List<Range> }
+pub data SequenceDates { samples: List<RefinedDate> }
+pub data RefinedDate { id: Id, off_curve: List<End>, ranges: List<Range> }
 
 // The code is for programs, and the message is for people.
 pub data Refusal { code: Code, message: Text }
@@ -37,6 +43,8 @@ pub type Code =
   | second_curve
   | no_curve
   | off_curve
+  | bad_member
+  | impossible_sequence
 
 // A call that's malformed apart from its id can still be answered.
 pub data Call { id: Id, content: Content }
@@ -66,6 +74,10 @@ pub fn wanted(probability: Fraction) -> Wanted {
 
 pub fn Reply.line(self) -> Text {
   json.encode(ReplyLine { id: @id, answer: Flat(@answer) }) + "\n"
+}
+
+pub fn refuse(id: Id, code: Code, message: Str) -> Reply {
+  Reply { id, answer: :refused(Refusal { code, message }) }
 }
 
 // The reply that says why a connection is being closed.

@@ -24,11 +24,12 @@ pub fn handle_connection(edit connection: listener.Connection) {
     if line.trim().is_empty() { continue }
 
     // A bad line closes the connection, since the client may be speaking some other protocol.
-    reply = calls.receive(protocol.parse_call(line)) catch refusal {
+    replies = calls.receive(protocol.parse_call(line)) catch refusal {
       return connection.send(protocol.goodbye(refusal).line())
     }
 
-    connection.send(reply.line())
+    for reply in replies { connection.send(reply.line()) }
+    while calls.next_group() is some(group) { connection.send(group.refine().line()) }
   }
 }
 

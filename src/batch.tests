@@ -1,0 +1,92 @@
+import ./curve { Age }
+import ./protocol { CurveRequest, Names }
+
+fn with_curve() -> Batch {
+  var batch = Batch()
+  request = CurveRequest { points: [(0, 0.0, 0.0), (100, 100.0, 0.0)] }
+  _ = batch.receive(Call { id: "curve", content: :valid(:curve(request)) })
+  batch
+}
+
+fn sample(id: Id, age: Age) -> Call {
+  Call { id, content: :valid(:sample(SampleRequest { age, error: 2.0 })) }
+}
+
+fn sequence(id: Id, deepest_first: Names) -> Call {
+  Call { id, content: :valid(:sequence(SequenceRequest { deepest_first })) }
+}
+
+fn summary(reply: Reply) -> Text {
+  kind = match reply.answer {
+    :curve(_) => "curve"
+    :sample(_) => "sample"
+    :sequence(_) => "sequence"
+    :refused(refusal) => refusal.code.name
+  }
+
+  "{reply.id else "-"} {kind}"
+}
+
+// Receives the call and refines every group that's ready.
+fn Batch.play(edit self, call: Call) -> List<Text> {
+  var replies = @receive(call)
+  while @next_group() is some(complete) { replies.push(complete.refine()) }
+  replies.map(summary)
+}
+
+test "a sequence's reply is the same wherever it comes among its samples" {
+  var calls: List<Call> = [sample("a", 51.0), sample("b", 50.0), sample("c", 52.0)]
+  var usual = with_curve()
+  for call in calls + [sequence("s", ["a", "b", "c"])] { _ = usual.receive(call) }
+
+  calls.swap(0, each(0..3))
+  calls.insert(each(0..4), sequence("s", ["a", "b", "c"]))
+  var shuffled = with_curve()
+  for call in calls {
+    expect shuffled.next_group() is none
+    _ = shuffled.receive(call)
+  }
+
+  expect shuffled.ready[0].refine() == usual.ready[0].refine()
+}
+
+test "one sample can complete several sequences" {
+  var batch = with_curve()
+  expect batch.play(sequence("s", ["a", "b"])) == []
+  expect batch.play(sequence("t", ["b", "a"])) == []
+  expect batch.play(sample("a", 70.0)) == ["a sample"]
+  expect batch.play(sample("b", 30.0)) == ["b sample", "s sequence", "t impossible_sequence"]
+}
+
+test "a refused sample spoils its sequence at once, and only once" {
+  var batch = with_curve()
+  expect batch.play(sequence("s", ["a", "b"])) == []
+  refused = each(sample("b", 900.0), Call { id: "b", content: :malformed("no age") })
+  expect batch.play(refused)[1..] == ["s bad_member"]
+  expect batch.play(sample("a", 70.0)) == ["a sample"]
+  expect batch.play(sequence("t", ["a", "b"])) == ["t bad_member"]
+}
+
+test "a sequence can't name itself, another sequence, the curve or one sample twice" {
+  var batch = with_curve()
+  expect batch.play(sequence("s", [each("s", "curve")])) == ["s bad_member"]
+  expect batch.play(sequence("t", ["u"])) == []
+  expect batch.play(sequence("u", ["t"])) == ["u bad_member", "t bad_member"]
+  expect batch.play(sequence("v", ["a", "a"])) == ["v bad_call"]
+}
+
+test "a repeated id doesn't replace the first call" {
+  var batch = with_curve()
+  _ = batch.play(sample("a", 70.0))
+  expect batch.play(sequence("s", ["a", "b"])) == []
+  expect batch.play(sample("a", 10.0)) == ["a duplicate_id"]
+  expect batch.play(sequence("s", ["b", "a"])) == ["s duplicate_id"]
+  expect batch.play(sample("b", 50.0)) == ["b sample", "s sequence"]
+}
+
+test "sequences may name only so many samples" {
+  var batch = Batch { ..with_curve(), name_count: max_names - 2 }
+  expect batch.play(sequence("s", ["a", "b", "c"])) == ["s over_limit"]
+  expect batch.play(sequence("t", ["a", "b"])) == []
+  expect batch.play(sequence("u", ["a"])) == ["u over_limit"]
+}
