@@ -1,5 +1,6 @@
 // These tests run the real main on a simulated network and clock.
 import json
+import tasks
 import server/scenarios { checkpoint, send_sigterm, write_bytes }
 
 // On this curve, a radiocarbon age is its calendar year.
@@ -81,6 +82,28 @@ test "a sequence is answered when its last sample arrives, and keeps their flags
     ]
     expect send("lab", [sequence_call("t", ["b", "a"])])
       == [refusal("t", "impossible_sequence", "a is too old to lie above the samples before it")]
+  })
+}
+
+fn id_of(reply: Str) -> Text { json.parse(reply).at("id").text() }
+
+test "laboratories that use the same ids at once each get their own replies, once" with scenarios {
+  with_server(() => {
+    batches = simulate(only: [], () => tasks.map_index(3, lab => send("lab-{lab}", [
+      curve_call,
+      sequence_call("s", ["a", "b"]),
+      sequence_call("t", ["a"]),
+      sample_call("b", 300),
+      sample_call("a", 1000 + lab),
+      sample_call("d", 500),
+    ])))
+
+    for lab, replies in batches {
+      all_replies = (replies + send("lab-{lab}", [])).sorted_by(id_of)
+      expect all_replies.map(id_of) == ["a", "b", "c", "d", "s", "t"]
+      expect all_replies.filter(reply => reply.contains(`"youngest":` + "{900 + lab},")).map(id_of)
+        == ["a", "s", "t"]
+    }
   })
 }
 

@@ -1,0 +1,53 @@
+// Refines a connection's groups on a helper thread, so that its samples are answered meanwhile.
+//
+// It takes one group at a time, and no other until that one's reply is collected. So replies can't
+// pile up for a client that isn't reading them.
+import cores
+import tasks { Notify }
+import ./group { Group }
+import ./protocol { Reply }
+
+pub shared port Refiner = Slot { changed, is_free, assign, begin, finish, has_reply, collect }
+
+type Stage = free | assigned(Group) | working | finished(Reply)
+
+pub type Slot { stage: Stage, notify: Notify }
+
+pub fn new() -> Slot { Slot { stage: :free, notify: Notify.new() } }
+
+// It's woken when a group is assigned, and when its reply is ready.
+fn Slot.changed(self) -> Notify { @notify }
+
+fn Slot.is_free(self) -> Bool { @stage is :free }
+
+// Only call this when the slot is free.
+fn Slot.assign(edit self, take complete: Group) {
+  @stage = :assigned(complete)
+  @notify.wake_all()
+}
+
+fn Slot.begin(edit self) -> Group? {
+  :assigned(complete) = copy @stage else return none
+  @stage = :working
+  complete
+}
+
+fn Slot.finish(edit self, take reply: Reply) {
+  @stage = :finished(reply)
+  @notify.wake_all()
+}
+
+fn Slot.has_reply(self) -> Bool { @stage is :finished(_) }
+
+fn Slot.collect(edit self) -> Reply? {
+  :finished(reply) = copy @stage else return none
+  @stage = :free
+  reply
+}
+
+// Refines each group that's assigned, until it's canceled.
+pub fn work() {
+  while Refiner.changed().wait_for_item(() => Refiner.begin()) is :ok(complete) {
+    Refiner.finish(cores.compute(() => complete.refine()) else return)
+  }
+}
