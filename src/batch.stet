@@ -51,6 +51,15 @@ pub fn Batch.receive(edit self, call: Call) -> List<Reply> fails Refusal {
 // Removes the group that has been ready for longest. The caller owes it a reply.
 pub fn Batch.next_group(edit self) -> Group? { @ready.pop_front() }
 
+// Refuses each sequence that still lacks a sample. Call it when no more calls can come.
+pub fn Batch.refuse_waiting(edit self) -> List<Reply> {
+  abandoned = replace(edit @waiting, Map())
+  abandoned.map((id, request) => {
+    missing = request.deepest_first.filter(name => not @calls.has(name))
+    protocol.refuse(id, :incomplete_sequence, "never received {missing.join(", ")}")
+  })
+}
+
 // Returns none for a sequence, which is left waiting.
 fn Batch.accept(edit self, call: Call) -> Answer? fails Refusal {
   match call.content {

@@ -90,3 +90,24 @@ test "sequences may name only so many samples" {
   expect batch.play(sequence("t", ["a", "b"])) == []
   expect batch.play(sequence("u", ["a"])) == ["u over_limit"]
 }
+
+type Name = a | b | c | d | e | f
+type DrawnAge = Int where 0 <= it <= 120
+type Step = measure(Name, DrawnAge) | link(Name, below: Name, above: Name) | garble(Name)
+
+test "every call gets exactly one reply" (steps: [Step]) {
+  calls = steps.map(step => match step {
+    :measure(id, age) => sample(id.name, F64(age))
+    :link(id, below, above) => sequence(id.name, [below.name, above.name])
+    :garble(id) => Call { id: id.name, content: :malformed("garbled") }
+  })
+
+  var batch = with_curve(), replies = List<Text>()
+  for call in calls { replies += batch.play(call) }
+  replies += batch.refuse_waiting().map(summary)
+
+  for id in Name.all {
+    expect replies.count(reply => reply.starts_with(id.name))
+      == calls.count(call => call.id == id.name)
+  }
+}

@@ -1,7 +1,7 @@
 // These tests run the real main on a simulated network and clock.
 import json
 import tasks
-import server/scenarios { checkpoint, send_sigterm, write_bytes }
+import server/scenarios { checkpoint, send_sigterm, wait, write_bytes }
 
 // On this curve, a radiocarbon age is its calendar year.
 const curve_call = `{"id":"c","call":"curve","points":[[0,0,0],[2000,2000,0]]}`
@@ -135,5 +135,40 @@ test "a shutdown doesn't wait for an idle client" with scenarios {
     expect since.exit_codes() == [0]
     elapsed_ms = checkpoint().at - since.at
     expect elapsed_ms < 1000
+  })
+}
+
+test "a sequence that's waiting at a shutdown is told what it lacked" with scenarios {
+  with_server(() => {
+    _ = send("lab", [curve_call, sequence_call("s", ["a", "b", "d"]), sample_call("b", 500)])
+    send_sigterm()
+    expect send("lab", []) == [
+      refusal("s", "incomplete_sequence", "never received a, d"),
+      `{"reply":"refused","code":"shutting_down","message":"the server is shutting down"}`,
+      "closed",
+    ]
+  })
+}
+
+test "a sequence waits through an hour of silence, and is then refused" with scenarios {
+  with_server(() => {
+    _ = send("lab", [curve_call, sequence_call("s", ["a"])])
+    wait(59m)
+    expect send("lab", []) == []
+    wait(2m)
+    expect send("lab", []) == [
+      refusal("s", "incomplete_sequence", "never received a"),
+      `{"reply":"refused","code":"idle","message":"the connection was silent for too long"}`,
+      "closed",
+    ]
+  })
+}
+
+test "the calls before a bad line are still answered" with scenarios {
+  with_server(() => {
+    replies = send("lab", [curve_call, sample_call("a", 500), sequence_call("s", ["a"]), "oops"])
+    expect replies[2].starts_with(`{"reply":"sequence","id":"s"`)
+    expect replies[3].contains("bad_line")
+    expect replies[4..] == ["closed"]
   })
 }

@@ -39,11 +39,14 @@ pub type Code =
   | duplicate_id
   | over_limit
   | server_full
+  | shutting_down
+  | idle
   | bad_curve
   | second_curve
   | no_curve
   | off_curve
   | bad_member
+  | incomplete_sequence
   | impossible_sequence
 
 // A call that's malformed apart from its id can still be answered.

@@ -14,7 +14,7 @@ const max_unread_size = 32 << 20
 pub const options: listener.Options = listener.Options {
   idle_timeout: 1h,  // A laboratory may send each sample as it's measured.
   read_timeout: 60s,
-  shutdown_timeout: 10s,
+  shutdown_timeout: 30s,  // The largest sequence takes about 20 s, and 60 MB.
   files_per_connection: 0,
   memory_per_connection: 64 << 20,
   limits: tasks.Limits { cpu: :per_slice(120s), memory: 256 << 20 },
@@ -22,26 +22,64 @@ pub const options: listener.Options = listener.Options {
 
 pub fn handle_connection(edit connection: Connection) {
   with Refiner = refiner.new() {
-    tasks.cancel_when(() => answer_calls(edit connection), () => refiner.work())
+    tasks.cancel_when(() => serve_batch(edit connection), () => refiner.work())
   }
 }
 
-fn answer_calls(edit connection: Connection) {
+// However the calls end, a client that can still be reached gets the replies that it's owed.
+fn serve_batch(edit connection: Connection) {
   var calls = Batch()
-  loop {
-    pass_groups_on(edit connection, edit calls)
-    connection.mark_idle()  // A shutdown doesn't wait for a connection that is between calls.
-    line = connection.read_line_or(max_line_size, Refiner.changed(), () => Refiner.has_reply())
-      else continue
-    if line.trim().is_empty() { continue }
-
-    // A bad line closes the connection, since the client may be speaking some other protocol.
-    replies = calls.receive(protocol.parse_call(line)) catch refusal {
-      return send(edit connection, protocol.goodbye(refusal))
+  refusal = answer_calls(edit connection, edit calls) catch reason {
+    match reason {
+      :closed | :idle | :draining | :too_long => finish(edit connection, edit calls)
+      :full | :aborted | :stopped(_) => {}
     }
 
+    fail reason
+  }
+
+  finish(edit connection, edit calls)
+  send(edit connection, protocol.goodbye(refusal))
+}
+
+// Answers calls until the input ends, or returns the reason to stop at a line. A line that isn't a
+// call is one, since the client may be speaking some other protocol.
+fn answer_calls(edit connection: Connection, edit calls: Batch) -> Refusal {
+  loop {
+    pass_groups_on(edit connection, edit calls)
+
+    // A shutdown cancels an idle connection's tasks, which would lose the group being refined.
+    if Refiner.is_free() { connection.mark_idle() }
+    line = next_line(edit connection) else continue
+    if line.trim().is_empty() { continue }
+
+    replies = calls.receive(protocol.parse_call(line)) catch refusal { return refusal }
     for reply in replies { send(edit connection, reply) }
   }
+}
+
+// Returns none if the refiner has a reply first. The last line doesn't need a line ending.
+fn next_line(edit connection: Connection) -> List<u8>? {
+  connection.read_line_or(
+    max_line_size,
+    Refiner.changed(),
+    () => Refiner.has_reply(),
+  ) catch :closed {
+    if connection.buffered_size() == 0 { fail EndReason.closed }
+    connection.read_some(max_line_size)
+  }
+}
+
+// Refuses the sequences that can't be completed now, and refines the rest.
+fn finish(edit connection: Connection, edit calls: Batch) {
+  for reply in calls.refuse_waiting() { send(edit connection, reply) }
+  loop {
+    pass_groups_on(edit connection, edit calls)
+    if Refiner.is_free() { break }
+    _ = connection.wait_for(Refiner.changed(), forever, () => Refiner.has_reply())
+  }
+
+  connection.mark_idle()
 }
 
 // Sends the refiner's reply if it has one, and gives it the next group if it's free.
@@ -59,7 +97,9 @@ pub fn send_goodbye(socket: net.Conn, reason: EndReason) {
   refusal = match reason {
     :full => Refusal { code: :server_full, message: "try again later" }
     :too_long => Refusal { code: :over_limit, message: "a line may have {max_line_size} bytes" }
-    :draining | :idle | :stopped(_) | :closed | :aborted => return
+    :draining => Refusal { code: :shutting_down, message: "the server is shutting down" }
+    :idle => Refusal { code: :idle, message: "the connection was silent for too long" }
+    :stopped(_) | :closed | :aborted => return
   }
 
   _ = Net.write(socket, protocol.goodbye(refusal).line())
