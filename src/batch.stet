@@ -23,12 +23,20 @@ pub type Batch {
   named_by: Map<Id, List<Id>> = Map(),  // the sequences that name each call that's yet to arrive
   ready: Deque<Group> = Deque(),
 }
+  claim every id, _ in @waiting { @calls.has(id) }
+
+// The number of calls that are yet to be answered.
+pub spec fn Batch.owed(self) -> Int { @waiting.size + @ready.size }
 
 pub fn Batch.new() -> Batch { Batch {} }
 
 // Returns the replies that are now due: the call's own, and a refusal for each sequence that it
 // spoils. Fails if the batch can take no more calls.
 pub fn Batch.receive(edit self, call: Call) -> List<Reply> fails Refusal {
+  // A call adds exactly one to the replies that are sent or owed.
+  claim if succeeds { result.size + @owed() == old @owed() + 1 } else { @owed() == old @owed() }
+  claim fails == (old @calls.size >= max_calls)
+
   if @calls.size >= max_calls {
     fail Refusal { code: :over_limit, message: "a connection may make {max_calls} calls" }
   }
@@ -44,15 +52,26 @@ pub fn Batch.receive(edit self, call: Call) -> List<Reply> fails Refusal {
 
   // A new sequence may already have all its samples.
   @settle(call.id, edit replies)
-  for id in @named_by.swap_remove(call.id) else [] { @settle(id, edit replies) }
+  for id in @named_by.swap_remove(call.id) else [] {
+    invariant replies.size + @owed() == old @owed() + 1
+
+    @settle(id, edit replies)
+  }
+
   replies
 }
 
 // Removes the group that has been ready for longest. The caller owes it a reply.
-pub fn Batch.next_group(edit self) -> Group? { @ready.pop_front() }
+pub fn Batch.next_group(edit self) -> Group? {
+  claim @owed() == old @owed() - if result is none { 0 } else { 1 }
+
+  @ready.pop_front()
+}
 
 // Refuses each sequence that still lacks a sample. Call it when no more calls can come.
 pub fn Batch.refuse_waiting(edit self) -> List<Reply> {
+  claim result.size + @owed() == old @owed() and @waiting.is_empty()
+
   abandoned = replace(edit @waiting, Map())
   abandoned.map((id, request) => {
     missing = request.deepest_first.filter(name => not @calls.has(name))
@@ -62,6 +81,9 @@ pub fn Batch.refuse_waiting(edit self) -> List<Reply> {
 
 // Returns none for a sequence, which is left waiting.
 fn Batch.accept(edit self, call: Call) -> Answer? fails Refusal {
+  proved require @calls.has(call.id) and not @waiting.has(call.id)
+  claim @owed() == old @owed() + if succeeds and result is none { 1 } else { 0 }
+
   match call.content {
     :valid(:curve(request)) => :curve(@set_curve(request.points))
     :valid(:sample(request)) => :sample(@date_sample(call.id, request))
@@ -113,6 +135,8 @@ fn Batch.date_sample(edit self, id: Id, request: SampleRequest) -> SampleDate fa
 }
 
 fn Batch.add_sequence(edit self, id: Id, request: SequenceRequest) fails Refusal {
+  proved require @calls.has(id)
+
   names = request.deepest_first
   if Set.of(names).size < names.size {
     fail Refusal { code: :bad_call, message: "a sequence can't name a sample twice" }
@@ -131,6 +155,8 @@ fn Batch.add_sequence(edit self, id: Id, request: SequenceRequest) fails Refusal
 
 // If this call is a waiting sequence, refuses it or makes it ready, as soon as either is possible.
 fn Batch.settle(edit self, id: Id, edit replies: List<Reply>) {
+  claim replies.size + @owed() == old replies.size + old @owed()
+
   request = @waiting.get(id) else return
   match @gather(request.deepest_first) {
     :incomplete => return
@@ -151,8 +177,17 @@ fn Batch.settle(edit self, id: Id, edit replies: List<Reply>) {
 type Gathered = complete(List<Member>) | incomplete | spoiled(Id)
 
 fn Batch.gather(self, names: [Id]) -> Gathered {
+  // A group is complete just when all its samples are dated, and has those, in the stated order.
+  claim (result is :complete(_)) == every id in names { @calls.get(id) is some(:dated(_)) }
+  claim if result is :complete(members) { @are_members(members, names) }
+
   var members = List<Member>()
-  for id in names {
+  for at, id in names {
+    invariant members.size <= at
+    invariant (members.size == at)
+      == every name in names[..at] { @calls.get(name) is some(:dated(_)) }
+    invariant if members.size == at { @are_members(members, names[..at]) }
+
     match @calls.get(id) else continue {
       :dated(measurement) => members.push(Member { id, measurement })
       :undated => return :spoiled(id)
@@ -160,4 +195,12 @@ fn Batch.gather(self, names: [Id]) -> Gathered {
   }
 
   if members.size == names.size { :complete(members) } else { :incomplete }
+}
+
+spec fn Batch.are_members(self, members: [Member], names: [Id]) -> Bool {
+  members.size == names.size and every at, member in members {
+    member.id == names[at]
+      and @calls.get(member.id) is some(:dated(measurement))
+      and identical(member.measurement, measurement)
+  }
 }
