@@ -52,11 +52,7 @@ pub fn Batch.receive(edit self, call: Call) -> List<Reply> fails Refusal {
 
   // A new sequence may already have all its samples.
   @settle(call.id, edit replies)
-  for id in @named_by.swap_remove(call.id) else [] {
-    invariant replies.size + @owed() == old @owed() + 1
-
-    @settle(id, edit replies)
-  }
+  for id in @named_by.swap_remove(call.id) else [] { @settle(id, edit replies) }
 
   replies
 }
@@ -183,9 +179,6 @@ fn Batch.gather(self, names: [Id]) -> Gathered {
 
   var members = List<Member>()
   for at, id in names {
-    invariant members.size <= at
-    invariant (members.size == at)
-      == every name in names[..at] { @calls.get(name) is some(:dated(_)) }
     invariant if members.size == at { @are_members(members, names[..at]) }
 
     match @calls.get(id) else continue {

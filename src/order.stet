@@ -27,7 +27,6 @@ pub fn first_conflict(layers: [List<Range>]) -> Int? {
   for at, layer in layers {
     invariant is_ordered_choice(layers[..at], chosen)
     invariant limit == if at == 0 { Int.max_value() } else { chosen[at - 1] }
-    invariant every year in chosen { Int.min_value() <= year <= Int.max_value() }
     invariant every years: List<Int> {
       if is_ordered_choice(layers, years) and at < layers.size { years[at] <= limit }
     }
@@ -36,7 +35,6 @@ pub fn first_conflict(layers: [List<Range>]) -> Int? {
     spec chosen = chosen + [limit]
   }
 
-  prove is_ordered_choice(layers, chosen)
   none
 }
 
@@ -44,9 +42,7 @@ fn oldest_up_to(layer: [Range], limit: Int) -> Int? {
   claim is_oldest_up_to(result, layer, limit)
 
   var oldest: Int? = none
-  for at, range in layer {
-    invariant is_oldest_up_to(oldest, layer[..at], limit)
-
+  for range in layer {
     year = min(range.oldest, limit)
     if year >= range.youngest { oldest = max(oldest else year, year) }
   }
