@@ -123,11 +123,9 @@ fn Batch.date_sample(edit self, id: Id, request: SampleRequest) -> SampleDate fa
   }
 
   @calls[id] = :dated(measurement)
-  alone = dating.calibrate(calibration, measurement)
-  SampleDate {
-    off_curve: calibration.ends_run_off(measurement),
-    ranges: alone.likeliest(protocol.wanted(request.probability)),
-  }
+  ranges =
+    dating.calibrate(calibration, measurement).likeliest(protocol.wanted(request.probability))
+  SampleDate { off_curve: dating.flags(calibration, measurement, ranges), ranges }
 }
 
 fn Batch.add_sequence(edit self, id: Id, request: SequenceRequest) fails Refusal {

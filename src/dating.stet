@@ -1,10 +1,26 @@
-// Dates one sample by itself.
-import ./curve { Curve, Measurement }
-import ./ranges { Distribution }
+// Dates one sample against a curve.
+import ./curve { Curve, End, Measurement }
+import ./ranges { Distribution, Range, covers }
 
 // Returns each year's probability, supposing that all were as likely before the measurement.
 pub fn calibrate(calibration: Curve, measurement: Measurement) -> Distribution {
   claim result.is_within(calibration.youngest, calibration.oldest())
 
   Distribution.from_logs(calibration.youngest, calibration.log_likelihoods(measurement))
+}
+
+// Returns the ends to flag beside these ranges. The measurement isn't enough to go by, since a
+// sequence can push a sample to an end that it wouldn't have reached alone.
+pub fn flags(calibration: Curve, measurement: Measurement, reported: [Range]) -> List<End> {
+  // A range is never cut short by an end of the curve without a flag.
+  claim if covers(reported, calibration.youngest) { result.has(:young) }
+  claim if covers(reported, calibration.oldest()) { result.has(:old) }
+
+  run_off = calibration.ends_run_off(measurement)
+  End.all.filter(
+    end => run_off.has(end) or reported.any(range => match end {
+      :young => range.youngest <= calibration.youngest
+      :old => range.oldest >= calibration.oldest()
+    })
+  )
 }

@@ -1,5 +1,6 @@
 // A sequence call whose samples have all been dated. It holds all that its reply depends on.
 import ./curve { Curve, Measurement }
+import ./dating
 import ./protocol { Answer, Id, RefinedDate, Refusal, Reply, SequenceDates }
 import ./ranges { Wanted }
 import ./sequence { BadSequence, max_ranges }
@@ -18,7 +19,7 @@ fn Group.dates(self) -> SequenceDates {
   refined = sequence.refine(@curve.value, @members.map(member => member.measurement), @wanted)
   samples = List.filled_by(@members.size, at => RefinedDate {
     id: @members[at].id,
-    off_curve: @curve.ends_run_off(@members[at].measurement),
+    off_curve: dating.flags(@curve.value, @members[at].measurement, refined[at]),
     ranges: refined[at],
   })
 

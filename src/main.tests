@@ -85,6 +85,14 @@ test "a sequence is answered when its last sample arrives, and keeps their flags
   })
 }
 
+test "a sample that its sequence pushes to the curve's end is flagged there" with scenarios {
+  with_server(() => {
+    alone = send("lab", [curve_call, sample_call("a", 1790), sample_call("b", 2150)])
+    expect alone[1].contains(`"id":"a","off_curve":[]`)
+    expect send("lab", [sequence_call("s", ["a", "b"])])[0].contains(`"id":"a","off_curve":["old"]`)
+  })
+}
+
 fn id_of(reply: Str) -> Text { json.parse(reply).at("id").text() }
 
 test "laboratories that use the same ids at once each get their own replies, once" with scenarios {
