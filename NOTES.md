@@ -21,3 +21,18 @@
 6. A sequence's ranges come from just the samples that I named, in the order that I stated,
    whichever call arrived first.
 7. Every call gets exactly one reply, and a sample never waits for a sequence.
+
+## Other rules that a user would notice
+- Years that are equally likely are all in or all out, so a flat stretch of curve is reported whole.
+- A refused call uses up its id. Send the corrected call under a new one.
+- A repeated id is refused, and the first call with that id stands.
+- A sequence is refused as soon as one of its samples is, without waiting for the others.
+- A sequence uses its own `probability`, and not its samples'. It may have just one sample.
+- A connection's sequences are refined one at a time, in the order that they became complete.
+- A probability of 1 gives every year that's more than about 5e-13 times as likely as the likeliest.
+- Blank lines are ignored, and the last line before a close needs no line ending.
+- A client is disconnected if it stalls for a minute partway through a line, or while its replies
+  are backed up. It may send 32 MiB before it reads any.
+- A shutdown gives sequences 30 seconds to finish. A connection that's still busy then is reset, and
+  doesn't get the rest of its replies.
+- Each connection is budgeted 64 MiB, which decides how many fit. One that uses 256 MiB is reset.

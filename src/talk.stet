@@ -14,9 +14,9 @@ const max_unread_size = 32 << 20
 pub const options: listener.Options = listener.Options {
   idle_timeout: 1h,  // A laboratory may send each sample as it's measured.
   read_timeout: 60s,
-  shutdown_timeout: 30s,  // The largest sequence takes about 20 s, and 60 MB.
+  shutdown_timeout: 30s,  // The slowest sequence takes about 20 s.
   files_per_connection: 0,
-  memory_per_connection: 64 << 20,
+  memory_per_connection: 64 << 20,  // about what the largest sequence needs
   limits: tasks.Limits { cpu: :per_slice(120s), memory: 256 << 20 },
 }
 
