@@ -93,6 +93,51 @@ test "a sample that its sequence pushes to the curve's end is flagged there" wit
   })
 }
 
+fn with_probability(call: Str, probability: Str) -> Text {
+  call.trim_suffix("}") + `,"probability":` + probability + `}`
+}
+
+// A probability, and the range that it gives an age of 1000 on the straight curve. Each holds the
+// normal distribution's area to half a year beyond its ends, and a year less each way falls short.
+// The third is rounded up to 0.687513, which the second's range just misses.
+const ranges_at: List<(Text, Text)> = [
+  ("0.000001", `[{"youngest":1000,"oldest":1000,"probability":0.007978}]`),
+  ("0.683", `[{"youngest":950,"oldest":1050,"probability":0.687512}]`),
+  ("0.6875121", `[{"youngest":949,"oldest":1051,"probability":0.696998}]`),
+  ("0.997", `[{"youngest":852,"oldest":1148,"probability":0.997022}]`),
+]
+
+test "a sample is answered at the probability that it asks for" with scenarios {
+  with_server(() => {
+    _ = send("lab", [curve_call])
+    for (probability, ranges) in ranges_at {
+      expect send("lab", [with_probability(sample_call(probability, 1000), probability)])
+        == [`{"reply":"sample","id":"` + probability + `","off_curve":[],"ranges":` + ranges + `}`]
+    }
+  })
+}
+
+test "a sequence is answered at its own probability, and not at its sample's" with scenarios {
+  with_server(() => {
+    cases = ranges_at + [("none", `[{"youngest":900,"oldest":1100,"probability":0.955572}]`)]
+    sequences = cases.map(((probability, _)) => {
+      call = sequence_call(probability, ["a"])
+      if probability == "none" { call } else { with_probability(call, probability) }
+    })
+
+    sample = with_probability(sample_call("a", 1000), "0.5")
+    calls = if each(true, false) { sequences + [sample] } else { [sample] + sequences }
+    expect send("lab", [curve_call] + calls)[2..] == cases.map(((id, ranges)) => {
+      `{"reply":"sequence","id":"`
+        + id
+        + `","samples":[`
+        + `{"id":"a","off_curve":[],"ranges":`
+        + ranges
+        + `}]}`
+    })
+  })
+}
+
 fn id_of(reply: Str) -> Text { json.parse(reply).at("id").text() }
 
 test "laboratories that use the same ids at once each get their own replies, once" with scenarios {
