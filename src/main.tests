@@ -69,6 +69,19 @@ test "a sample that runs off the curve is flagged, and one that misses it has no
   })
 }
 
+test "a sample that's very far from both of the years beside it is still answered" with scenarios {
+  with_server(() => {
+    expect send("lab", [
+      `{"id":"c","call":"curve","points":[[0,-1000000,0],[1,1000000,0]]}`,
+      `{"id":"a","call":"sample","age":0,"error":0.001}`,
+    ])[1..]
+      == [
+        `{"reply":"sample","id":"a","off_curve":["young","old"],`
+          + `"ranges":[{"youngest":0,"oldest":1,"probability":1.000000}]}`,
+      ]
+  })
+}
+
 test "a sequence is answered when its last sample arrives, and keeps their flags" with scenarios {
   with_server(() => {
     expect send("lab", [curve_call, sequence_call("s", ["a", "b"])]) == [curve_reply]

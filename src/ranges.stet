@@ -20,10 +20,11 @@ pub fn Distribution.from_logs(youngest: Year, logs: [F64]) -> Distribution {
 
   peak = logs.max() else panic("there is at least one year")
 
-  // Most of a curve is so far from a sample that its weights would round to 0.
-  negligible = peak - F64(2 * peak_weight).ln()
-  first = logs.find_where(log => log > negligible) else panic("the peak isn't negligible")
-  last = logs.find_last_where(log => log > negligible) else panic("the peak isn't negligible")
+  // Most of a curve is so far from a sample that its weights would round to 0. Each log is
+  // compared by its distance from the peak, since a huge peak would absorb the margin.
+  margin = F64(2 * peak_weight).ln()
+  first = logs.find_where(log => peak - log < margin) else panic("the peak isn't negligible")
+  last = logs.find_last_where(log => peak - log < margin) else panic("the peak isn't negligible")
 
   weights = logs[first..=last].map(log => weight_of(log - peak))
   Distribution { youngest: youngest + first, weights }

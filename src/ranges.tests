@@ -29,6 +29,11 @@ test "logarithms may have any scale" {
     == Distribution { youngest: 9, weights: [peak_weight, 0, 404_487_723_188] }
 }
 
+test "a peak stands out even where floats are further apart than any two weights" {
+  expect Distribution.from_logs(7, [-6e17, -5e17, -5e17])
+    == Distribution { youngest: 8, weights: [peak_weight, peak_weight] }
+}
+
 type SmallWeight = Int where 0 <= it <= 6
 type Percent = Int where 1 <= it <= 100
 
