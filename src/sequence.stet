@@ -67,7 +67,7 @@ fn each_refined<E>(calibration: Curve, samples: [Measurement], visit: fn(Distrib
   var below_blocks: List<List<F64>> = [unconstrained]
   for at in 1..blocks.size {
     var below = below_blocks[at - 1]
-    for sample in blocks[at - 1] { below = step_up(below, calibration.log_likelihoods(sample)) }
+    for sample in blocks[at - 1] { below = step_up(below, likelihoods_of(calibration, sample)) }
     below_blocks.push(below)
   }
 
@@ -75,15 +75,24 @@ fn each_refined<E>(calibration: Curve, samples: [Measurement], visit: fn(Distrib
   for block_at, block in reverse blocks {
     var below: List<List<F64>> = [below_blocks[block_at]]
     for at in 1..block.size {
-      below.push(step_up(below[at - 1], calibration.log_likelihoods(block[at - 1])))
+      below.push(step_up(below[at - 1], likelihoods_of(calibration, block[at - 1])))
     }
 
     for at, sample in reverse block {
-      with_above = product(above, calibration.log_likelihoods(sample))
+      with_above = product(above, likelihoods_of(calibration, sample))
       visit(Distribution.from_logs(calibration.youngest, product(below[at], with_above)))
       above = sums_from_youngest(with_above)
     }
   }
+}
+
+// The sample's best year gets 0. On a steep curve even that year's logarithm can be so large that
+// adding it to the other samples' would round theirs away.
+fn likelihoods_of(calibration: Curve, sample: Measurement) -> List<F64> {
+  var logs = calibration.log_likelihoods(sample)
+  peak = logs.max() else panic("there is at least one year")
+  for edit log in logs { log -= peak }
+  logs
 }
 
 // Given what lies below a sample, and its likelihood, returns what lies below the next one up.

@@ -42,6 +42,19 @@ test "a long sequence under strain doesn't underflow" {
   }
 }
 
+test "a sample that fits no year well doesn't blur its neighbors" {
+  // The curve leaps in its last year, and this sample is over 10^8 errors from either side.
+  leap = Curve([(0, 0.0, 0.0), (400, 400.0, 0.0), (401, 600_000.0, 0.0)])
+  in_leap = Measurement { age: 400_000.0, error: 0.001 }
+  alone = dating.calibrate(leap, aged(200.0)).likeliest(0.954)
+  expect refine(leap, [in_leap, aged(200.0)], 0.954)[1] == alone
+
+  // The same goes for a sample above it.
+  drop = Curve([(-1, -600_000.0, 0.0), (0, 0.0, 0.0), (400, 400.0, 0.0)])
+  in_drop = Measurement { age: -400_000.0, error: 0.001 }
+  expect refine(drop, [aged(200.0), in_drop], 0.954)[0] == alone
+}
+
 test "a sequence with too many ranges is refused" {
   zigzag = Curve(List<Point>.filled_by(2000, year => (year, F64(year % 2 * 1000), 0.0)))
   expect refine(zigzag, List.filled(101, aged(0.0)), 0.954) fails :too_many_ranges
