@@ -1,4 +1,6 @@
+import random
 import ./curve { Age, Point }
+import ./model { Dated }
 
 fn straight_curve() -> Curve { Curve([(0, 0.0, 0.0), (400, 400.0, 0.0)]) }
 
@@ -83,9 +85,10 @@ test "three samples match a sum over every ordered choice of years" (
     }
   }
 
-  points = List<Point>.filled_by(7, year => (year, F64(readings[year].0), F64(readings[year].1)))
-  measurements = samples.map(((age, error)) => Measurement { age: F64(age), error: F64(error) })
-  for at, likeliest in refine(Curve(points), measurements, 0.683) {
+  curve = readings.map(((age, error)) => (Int(age), Int(error)))
+  dated = samples.map(((age, error)) => (Int(age), Int(error)))
+  modeled = model.in_sequence(curve, dated)
+  for at, likeliest in refine_dated(curve, dated, 0.683) {
     var held = 0.0
     for range in likeliest {
       share = expected[at][range.youngest..=range.oldest].sum() / total
@@ -94,5 +97,37 @@ test "three samples match a sum over every ordered choice of years" (
     }
 
     expect held >= 0.683
+    model.expect_likeliest(likeliest, expected[at].map(joint => joint / total), 0.683)
+
+    // Longer sequences have too many choices to list, and rely on the model.
+    for year in 0..7 {
+      expect (modeled[at][year] - expected[at][year] / total).abs() < 1e-12
+    }
+  }
+}
+
+fn refine_dated(curve: [Dated], samples: [Dated], wanted: Wanted) -> List<List<Range>> {
+  points = List<Point>.filled_by(curve.size, year => (year, F64(curve[year].0), F64(curve[year].1)))
+  measurements = samples.map(((age, error)) => Measurement { age: F64(age), error: F64(error) })
+  refine(Curve(points), measurements, wanted)
+}
+
+const probabilities_asked: List<Wanted> = [0.1, 0.683, 0.954, 0.9999]
+
+test "a sequence of several blocks gets the likeliest years of a plain sum" (seed: u32) {
+  var rng = random.new(seed)
+
+  // The curve rises by less than it wiggles, so most samples have several peaks.
+  curve = List.filled_by(40, year => (4 * year + rng.below(60), rng.below(8)))
+  for count in [2, block_size - 1, block_size, block_size + 1, 2 * block_size, 3 * block_size + 2] {
+    true_years = List.filled_by(count, _ => rng.below(curve.size)).sorted().reversed()
+    samples = true_years.map(year => (curve[year].0 + rng.below(21) - 10, 10 + rng.below(20)))
+    wanted = probabilities_asked[rng.below(probabilities_asked.size)]
+
+    refined = refine_dated(curve, samples, wanted)
+    expect refined.size == count
+    for at, probabilities in model.in_sequence(curve, samples) {
+      model.expect_likeliest(refined[at], probabilities, F64(wanted))
+    }
   }
 }
