@@ -75,6 +75,8 @@ pub fn Curve.log_likelihoods(self, measurement: Measurement) -> List<F64> {
 // Returns the ends beyond which the sample may lie. Ages go on rising past the old end and falling
 // past the young one, so a measurement that's beyond an end's age counts, however far beyond.
 pub fn Curve.ends_run_off(self, measurement: Measurement) -> List<End> {
+  claim every end: End { result.has(end) == @may_lie_beyond(end, measurement) }
+
   End.all.filter(end => match end {
     :young => not @readings[0].is_too_young_for(measurement)
     :old => not @readings[@readings.size - 1].is_too_old_for(measurement)
@@ -83,9 +85,37 @@ pub fn Curve.ends_run_off(self, measurement: Measurement) -> List<End> {
 
 // Returns the end beyond which the sample must lie, if no part of the curve reaches it.
 pub fn Curve.end_missed(self, measurement: Measurement) -> End? {
+  claim (result is not none) == @is_missed_by(measurement)
+
   if @readings.all(reading => reading.is_too_old_for(measurement)) { return :young }
   if @readings.all(reading => reading.is_too_young_for(measurement)) { return :old }
   none
+}
+
+// Whether the measurement is beyond that end's age, or within four standard deviations of it.
+pub spec fn Curve.may_lie_beyond(self, end: End, measurement: Measurement) -> Bool {
+  not match end {
+    :young => is_well_older(measurement, @readings[0])
+    :old => is_well_younger(measurement, @readings[@readings.size - 1])
+  }
+}
+
+// Whether the measurement is over four standard deviations to the same side of every year.
+pub spec fn Curve.is_missed_by(self, measurement: Measurement) -> Bool {
+  every reading in @readings { is_well_younger(measurement, reading) }
+    or every reading in @readings { is_well_older(measurement, reading) }
+}
+
+spec fn is_well_older(sample: Measurement, year: Reading) -> Bool {
+  sample.age - year.age > four_sigma(sample, year)
+}
+
+spec fn is_well_younger(sample: Measurement, year: Reading) -> Bool {
+  year.age - sample.age > four_sigma(sample, year)
+}
+
+spec fn four_sigma(sample: Measurement, year: Reading) -> F64 {
+  4.0 * (year.error * year.error + sample.error * sample.error).sqrt()
 }
 
 fn Reading.is_too_young_for(self, measurement: Measurement) -> Bool {

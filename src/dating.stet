@@ -16,6 +16,12 @@ pub fn flags(calibration: Curve, measurement: Measurement, reported: [Range]) ->
   claim if covers(reported, calibration.youngest) { result.has(:young) }
   claim if covers(reported, calibration.oldest()) { result.has(:old) }
 
+  // An end is flagged just if the measurement runs off it, or a range reaches it.
+  claim every end: End {
+    result.has(end)
+      == (calibration.may_lie_beyond(end, measurement) or reaches(reported, calibration, end))
+  }
+
   run_off = calibration.ends_run_off(measurement)
   End.all.filter(
     end => run_off.has(end) or reported.any(range => match end {
@@ -23,4 +29,11 @@ pub fn flags(calibration: Curve, measurement: Measurement, reported: [Range]) ->
       :old => range.oldest >= calibration.oldest()
     })
   )
+}
+
+spec fn reaches(reported: [Range], calibration: Curve, end: End) -> Bool {
+  match end {
+    :young => any range in reported { range.youngest <= calibration.youngest }
+    :old => any range in reported { range.oldest >= calibration.oldest() }
+  }
 }
