@@ -21,6 +21,8 @@ pub fn first_conflict(layers: [List<Range>]) -> Int? {
     any years: List<Int> { is_ordered_choice(layers, years) }
   }
 
+  claim if result is some(at) { 0 <= at < layers.size }
+
   // Giving each sample its oldest possible year leaves the most room for those above it.
   var limit = Int.max_value()
   spec var chosen: [Int] = []

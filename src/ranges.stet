@@ -93,6 +93,16 @@ pub spec fn Distribution.is_within(self, youngest: Int, oldest: Int) -> Bool {
   youngest <= @youngest and @youngest + @weights.size - 1 <= oldest
 }
 
+// What a client can check of any ranges: they're from `youngest` to `oldest`, each is apart from
+// the others, and their stated probabilities add up to what was wanted.
+pub spec fn are_well_formed(ranges: [Range], youngest: Int, oldest: Int, wanted: Wanted) -> Bool {
+  every range in ranges { youngest <= range.youngest <= range.oldest <= oldest }
+    and every later in 0..ranges.size {
+      every earlier in 0..later { ranges[earlier].oldest + 1 < ranges[later].youngest }
+    }
+    and wanted.units <= ranges.sum(range => range.probability.units) <= 1_000_000
+}
+
 pub spec fn covers(ranges: [Range], year: Int) -> Bool {
   any range in ranges { range.youngest <= year <= range.oldest }
 }

@@ -6,10 +6,12 @@
 //
 // Every list of years here holds logarithms, and covers the whole curve. Many samples can push
 // another far into its own tail, where plain probabilities would underflow.
+part sequence_spec
+
 import ./curve { Curve, Measurement }
 import ./dating
 import ./order
-import ./ranges { Distribution, Range, Wanted }
+import ./ranges { Distribution, Range, Wanted, are_well_formed, covers }
 
 // A real sample has a few ranges, but a curve that zigzags each year gives it tens of thousands.
 pub const max_ranges = 100_000
@@ -27,24 +29,44 @@ pub type BadSequence = impossible(position: Int) | too_many_ranges
 // Takes the samples deepest first, and returns each one's ranges in the same order.
 pub fn refine(calibration: Curve, samples: [Measurement], wanted: Wanted) -> List<List<Range>>
     fails BadSequence {
+  // An impossible sequence is refused, and a possible one isn't unless it has too many ranges.
+  claim if succeeds { is_possible(calibration, samples) }
+  claim if fails :impossible(position) {
+    0 <= position < samples.size and not is_possible(calibration, samples)
+  }
+
+  claim if fails :too_many_ranges { has_too_many_ranges(calibration, samples, wanted) }
+
+  // Each sample gets its own ranges, as if there were no blocks.
+  claim if succeeds {
+    result.size == samples.size and every at, likeliest in result {
+      likeliest == plain_ranges(calibration, samples, at, wanted)
+        and are_well_formed(likeliest, calibration.youngest, calibration.oldest(), wanted)
+    }
+  }
+
   if order.first_conflict(plausible_years(calibration, samples)) is some(position) {
     fail BadSequence.impossible(position)
   }
 
-  var refined = List<List<Range>>(), range_count = 0
-  each_refined(calibration, samples, distribution => {
-    likeliest = distribution.likeliest(wanted)
-    count_ranges(edit range_count, likeliest)
-    refined.push(likeliest)
-  })
-
-  refined.reverse()
-  refined
+  refined_ranges(calibration, samples, wanted)
 }
 
-fn plausible_years(calibration: Curve, samples: [Measurement]) -> List<List<Range>> {
+fn plausible_years(calibration: Curve, samples: [Measurement]) -> List<List<Range>>
+    fails BadSequence {
+  claim if succeeds {
+    result.size == samples.size
+      and every at, sample in samples { result[at] == widest_ranges(calibration, sample) }
+  }
+
+  claim if fails {
+    fails :too_many_ranges and widest_count(calibration, samples) > 100_000
+  }
+
   var years = List<List<Range>>(), range_count = 0
-  for sample in samples {
+  for at, sample in samples {
+    invariant range_count == widest_count(calibration, samples[..at])
+
     likeliest = dating.calibrate(calibration, sample).likeliest(plausible)
     count_ranges(edit range_count, likeliest)
     years.push(likeliest)
@@ -58,32 +80,85 @@ fn count_ranges(edit count: Int, added: [Range]) {
   if count > max_ranges { fail BadSequence.too_many_ranges }
 }
 
-// Passes each sample's refined distribution to `visit`, from the top of the sequence down.
-fn each_refined<E>(calibration: Curve, samples: [Measurement], visit: fn(Distribution) fails E)
-    fails E {
-  unconstrained = List.filled(calibration.year_count(), 0.0)
-  blocks = samples.chunks(block_size).list()
-
-  var below_blocks: List<List<F64>> = [unconstrained]
-  for at in 1..blocks.size {
-    var below = below_blocks[at - 1]
-    for sample in blocks[at - 1] { below = step_up(below, likelihoods_of(calibration, sample)) }
-    below_blocks.push(below)
+// The sweep down.
+fn refined_ranges(calibration: Curve, samples: [Measurement], wanted: Wanted) -> List<List<Range>>
+    fails BadSequence {
+  claim if succeeds { are_refined_from(0, result, calibration, samples, wanted) }
+  claim if fails {
+    fails :too_many_ranges and refined_count_from(0, calibration, samples, wanted) > 100_000
   }
 
-  var above = unconstrained
-  for block_at, block in reverse blocks {
-    var below: List<List<F64>> = [below_blocks[block_at]]
-    for at in 1..block.size {
-      below.push(step_up(below[at - 1], likelihoods_of(calibration, block[at - 1])))
+  var refined = List.filled(samples.size, List<Range>()), range_count = 0
+  var above = unconstrained(calibration)
+  for block, below_block in reverse below_blocks(calibration, samples) {
+    spec done = min(block * block_size, samples.size)
+
+    invariant identical(above, above_sample(calibration, samples, done - 1))
+    invariant are_refined_from(done, refined, calibration, samples, wanted)
+    invariant range_count == refined_count_from(done, calibration, samples, wanted)
+
+    start = block * block_size
+    end = min(start + block_size, samples.size)
+    var below: List<List<F64>> = [below_block]
+    for at in start..end - 1 {
+      invariant below.size == at - start + 1
+      invariant every k, logs in below {
+        identical(logs, below_sample(calibration, samples, start + k))
+      }
+
+      below.push(step_up(below[at - start], likelihoods_of(calibration, samples[at])))
     }
 
-    for at, sample in reverse block {
-      with_above = product(above, likelihoods_of(calibration, sample))
-      visit(Distribution.from_logs(calibration.youngest, product(below[at], with_above)))
+    for at in reverse start..end {
+      invariant identical(above, above_sample(calibration, samples, at - 1))
+      invariant are_refined_from(at, refined, calibration, samples, wanted)
+      invariant range_count == refined_count_from(at, calibration, samples, wanted)
+
+      with_above = product(above, likelihoods_of(calibration, samples[at]))
+      refined[at] = ranges_from(calibration, product(below[at - start], with_above), wanted)
+      proof later_counts_are_part(at, calibration, samples, wanted)
+      count_ranges(edit range_count, refined[at])
       above = sums_from_youngest(with_above)
     }
   }
+
+  refined
+}
+
+// The sweep up. Returns what lies below the first sample of each block.
+fn below_blocks(calibration: Curve, samples: [Measurement]) -> List<List<F64>> {
+  claim result.size == samples.size.ceil_div(block_size)
+  claim every block, logs in result {
+    identical(logs, below_sample(calibration, samples, block * block_size))
+  }
+
+  var kept = List<List<F64>>(), below = unconstrained(calibration)
+  for at, sample in samples {
+    invariant identical(below, below_sample(calibration, samples, at))
+    invariant kept.size == at.ceil_div(block_size)
+    invariant every block, logs in kept {
+      identical(logs, below_sample(calibration, samples, block * block_size))
+    }
+
+    if at % block_size == 0 {
+      kept.push(below)
+      if at + block_size >= samples.size { break }
+    }
+
+    below = step_up(below, likelihoods_of(calibration, sample))
+  }
+
+  kept
+}
+
+fn unconstrained(calibration: Curve) -> List<F64> { List.filled(calibration.year_count(), 0.0) }
+
+fn ranges_from(calibration: Curve, logs: [F64], wanted: Wanted) -> List<Range> {
+  claim if logs.size == calibration.year_count() {
+    are_well_formed(result, calibration.youngest, calibration.oldest(), wanted)
+  }
+
+  Distribution.from_logs(calibration.youngest, logs).likeliest(wanted)
 }
 
 // The sample's best year gets 0. On a steep curve even that year's logarithm can be so large that

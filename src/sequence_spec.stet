@@ -1,0 +1,108 @@
+// The terms that the claims on sequences use. None of this is run.
+part of sequence
+
+// Whether some choice of years, one from each sample's 99.99% ranges, has none older than the one
+// below it.
+pub spec fn is_possible(calibration: Curve, samples: [Measurement]) -> Bool {
+  any years: List<Int> {
+    years.size == samples.size
+      and every at, sample in samples { covers(widest_ranges(calibration, sample), years[at]) }
+      and every at in 1..years.size { years[at] <= years[at - 1] }
+  }
+}
+
+spec fn widest_ranges(calibration: Curve, sample: Measurement) -> List<Range> {
+  dating.calibrate(calibration, sample).likeliest(0.9999)
+}
+
+// The ranges of the sample at `at`, by two sweeps that have no blocks. Each step of them is the
+// code's own, so a step's arithmetic is only tested.
+pub spec fn plain_ranges(
+  calibration: Curve,
+  samples: [Measurement],
+  at: Int,
+  wanted: Wanted,
+) -> List<Range> {
+  ranges_from(calibration, plain_logs(calibration, samples, at), wanted)
+}
+
+spec fn plain_logs(calibration: Curve, samples: [Measurement], at: Int) -> List<F64> {
+  claim result.size == calibration.year_count()
+
+  sample = samples.get(at) else return unconstrained(calibration)
+  with_above = product(above_sample(calibration, samples, at), likelihoods_of(calibration, sample))
+  product(below_sample(calibration, samples, at), with_above)
+}
+
+spec fn below_sample(calibration: Curve, samples: [Measurement], at: Int) -> List<F64> {
+  claim result.size == calibration.year_count()
+
+  next = samples.get(at - 1) else return unconstrained(calibration)
+  step_up(below_sample(calibration, samples, at - 1), likelihoods_of(calibration, next))
+}
+
+spec fn above_sample(calibration: Curve, samples: [Measurement], at: Int) -> List<F64> {
+  claim result.size == calibration.year_count()
+  decreases samples.size - at
+
+  next = samples.get(at + 1) else return unconstrained(calibration)
+  above_next = above_sample(calibration, samples, at + 1)
+  sums_from_youngest(product(above_next, likelihoods_of(calibration, next)))
+}
+
+spec fn are_refined_from(
+  start: Int,
+  refined: [List<Range>],
+  calibration: Curve,
+  samples: [Measurement],
+  wanted: Wanted,
+) -> Bool {
+  refined.size == samples.size and every at in max(start, 0)..samples.size {
+    refined[at] == plain_ranges(calibration, samples, at, wanted)
+      and are_well_formed(refined[at], calibration.youngest, calibration.oldest(), wanted)
+  }
+}
+
+// Whether the samples have over 100,000 ranges, either at 99.99% by themselves or once refined.
+pub spec fn has_too_many_ranges(
+  calibration: Curve,
+  samples: [Measurement],
+  wanted: Wanted,
+) -> Bool {
+  widest_count(calibration, samples) > 100_000
+    or refined_count_from(0, calibration, samples, wanted) > 100_000
+}
+
+spec fn widest_count(calibration: Curve, samples: [Measurement]) -> Int {
+  samples.sum(sample => count_alone(calibration, sample) else 0)
+}
+
+spec fn refined_count_from(
+  start: Int,
+  calibration: Curve,
+  samples: [Measurement],
+  wanted: Wanted,
+) -> Int {
+  range_list(start, samples.size)
+    .sum(at => count_in(calibration, plain_logs(calibration, samples, at), wanted) else 0)
+}
+
+// These two are optional so that a claim can add them up without proving that the code returns.
+fn count_alone(calibration: Curve, sample: Measurement) -> Size? {
+  dating.calibrate(calibration, sample).likeliest(0.9999).size
+}
+
+fn count_in(calibration: Curve, logs: [F64], wanted: Wanted) -> Size? {
+  ranges_from(calibration, logs, wanted).size
+}
+
+proof fn later_counts_are_part(
+  start: Int,
+  calibration: Curve,
+  samples: [Measurement],
+  wanted: Wanted,
+) {
+  require 0 <= start <= samples.size
+  claim refined_count_from(start, calibration, samples, wanted)
+    <= refined_count_from(0, calibration, samples, wanted)
+}
