@@ -15,12 +15,7 @@ pub fn flags(calibration: Curve, measurement: Measurement, reported: [Range]) ->
   // A range is never cut short by an end of the curve without a flag.
   claim if covers(reported, calibration.youngest) { result.has(:young) }
   claim if covers(reported, calibration.oldest()) { result.has(:old) }
-
-  // An end is flagged just if the measurement runs off it, or a range reaches it.
-  claim every end: End {
-    result.has(end)
-      == (calibration.may_lie_beyond(end, measurement) or reaches(reported, calibration, end))
-  }
+  claim are_flags(result, calibration, measurement, reported)
 
   run_off = calibration.ends_run_off(measurement)
   End.all.filter(
@@ -29,6 +24,19 @@ pub fn flags(calibration: Curve, measurement: Measurement, reported: [Range]) ->
       :old => range.oldest >= calibration.oldest()
     })
   )
+}
+
+// An end is flagged just if the measurement runs off it, or a range reaches it.
+pub spec fn are_flags(
+  flagged: [End],
+  calibration: Curve,
+  measurement: Measurement,
+  reported: [Range],
+) -> Bool {
+  every end: End {
+    flagged.has(end)
+      == (calibration.may_lie_beyond(end, measurement) or reaches(reported, calibration, end))
+  }
 }
 
 spec fn reaches(reported: [Range], calibration: Curve, end: End) -> Bool {
