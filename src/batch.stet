@@ -28,7 +28,18 @@ pub type Batch {
 // The number of calls that are yet to be answered.
 pub spec fn Batch.owed(self) -> Int { @waiting.size + @ready.size }
 
-pub fn Batch.new() -> Batch { Batch {} }
+// The number of those that have this id.
+pub spec fn Batch.owed_to(self, id: Id) -> Int {
+  Int(@waiting.has(id)) + @ready.items().count(group => group.id == id)
+}
+
+spec fn count_to(replies: [Reply], id: Id) -> Int { replies.count(reply => reply.id == id) }
+
+pub fn Batch.new() -> Batch {
+  claim result.owed() == 0
+
+  Batch {}
+}
 
 // Returns the replies that are now due: the call's own, and a refusal for each sequence that it
 // spoils. Fails if the batch can take no more calls.
@@ -36,6 +47,15 @@ pub fn Batch.receive(edit self, call: Call) -> List<Reply> fails Refusal {
   // A call adds exactly one to the replies that are sent or owed.
   claim if succeeds { result.size + @owed() == old @owed() + 1 } else { @owed() == old @owed() }
   claim fails == (old @calls.size >= max_calls)
+
+  // That one has the call's id, and every other id has as many as before.
+  claim if succeeds {
+    every id: Id {
+      count_to(result, id) + @owed_to(id) == old @owed_to(id) + Int(id == call.id)
+    }
+  }
+
+  claim if fails { identical(self, old self) }
 
   if @calls.size >= max_calls {
     fail Refusal { code: :over_limit, message: "a connection may make {max_calls} calls" }
@@ -60,6 +80,9 @@ pub fn Batch.receive(edit self, call: Call) -> List<Reply> fails Refusal {
 // Removes the group that has been ready for longest. The caller owes it a reply.
 pub fn Batch.next_group(edit self) -> Group? {
   claim @owed() == old @owed() - if result is none { 0 } else { 1 }
+  claim every id: Id {
+    @owed_to(id) == old @owed_to(id) - Int(result is some(group) and group.id == id)
+  }
 
   @ready.pop_front()
 }
@@ -67,6 +90,7 @@ pub fn Batch.next_group(edit self) -> Group? {
 // Refuses each sequence that still lacks a sample. Call it when no more calls can come.
 pub fn Batch.refuse_waiting(edit self) -> List<Reply> {
   claim result.size + @owed() == old @owed() and @waiting.is_empty()
+  claim every id: Id { count_to(result, id) + @owed_to(id) == old @owed_to(id) }
 
   abandoned = replace(edit @waiting, Map())
   abandoned.map((id, request) => {
@@ -79,6 +103,9 @@ pub fn Batch.refuse_waiting(edit self) -> List<Reply> {
 fn Batch.accept(edit self, call: Call) -> Answer? fails Refusal {
   proved require @calls.has(call.id) and not @waiting.has(call.id)
   claim @owed() == old @owed() + if succeeds and result is none { 1 } else { 0 }
+  claim every id: Id {
+    @owed_to(id) == old @owed_to(id) + Int(succeeds and result is none and id == call.id)
+  }
 
   match call.content {
     :valid(:curve(request)) => :curve(@set_curve(request.points))
@@ -150,6 +177,9 @@ fn Batch.add_sequence(edit self, id: Id, request: SequenceRequest) fails Refusal
 // If this call is a waiting sequence, refuses it or makes it ready, as soon as either is possible.
 fn Batch.settle(edit self, id: Id, edit replies: List<Reply>) {
   claim replies.size + @owed() == old replies.size + old @owed()
+  claim every other: Id {
+    count_to(replies, other) + @owed_to(other) == count_to(old replies, other) + old @owed_to(other)
+  }
 
   request = @waiting.get(id) else return
   match @gather(request.deepest_first) {
