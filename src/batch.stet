@@ -8,6 +8,7 @@ import ./group { Group, Member }
 import ./protocol {
   Answer, Call, CurveSpan, Id, Refusal, Reply, SampleDate, SampleRequest, SequenceRequest,
 }
+import ./ranges { are_well_formed }
 
 const max_calls = 100_000
 const max_names = 100_000  // in all of a connection's sequences together
@@ -33,6 +34,8 @@ pub spec fn Batch.owed_to(self, id: Id) -> Int {
   Int(@waiting.has(id)) + @ready.items().count(group => group.id == id)
 }
 
+spec fn Batch.is_dated(self, id: Id) -> Bool { @calls.get(id) is some(:dated(_)) }
+
 spec fn count_to(replies: [Reply], id: Id) -> Int { replies.count(reply => reply.id == id) }
 
 pub fn Batch.new() -> Batch {
@@ -56,6 +59,14 @@ pub fn Batch.receive(edit self, call: Call) -> List<Reply> fails Refusal {
   }
 
   claim if fails { identical(self, old self) }
+
+  // A new sample is answered at once, and counts as dated just if it got ranges.
+  claim if succeeds and not old @calls.has(call.id) and call.content is :valid(:sample(request)) {
+    result.first() is some(reply)
+      and reply.id == call.id
+      and is_answer_to(request, @curve, reply.answer)
+      and @is_dated(call.id) == (reply.answer is :sample(_))
+  }
 
   if @calls.size >= max_calls {
     fail Refusal { code: :over_limit, message: "a connection may make {max_calls} calls" }
@@ -177,6 +188,7 @@ fn Batch.add_sequence(edit self, id: Id, request: SequenceRequest) fails Refusal
 // If this call is a waiting sequence, refuses it or makes it ready, as soon as either is possible.
 fn Batch.settle(edit self, id: Id, edit replies: List<Reply>) {
   claim replies.size + @owed() == old replies.size + old @owed()
+  claim (old replies).is_prefix_of(replies)
   claim every other: Id {
     count_to(replies, other) + @owed_to(other) == count_to(old replies, other) + old @owed_to(other)
   }
@@ -224,4 +236,20 @@ spec fn Batch.are_members(self, members: [Member], names: [Id]) -> Bool {
       and @calls.get(member.id) is some(:dated(measurement))
       and identical(member.measurement, measurement)
   }
+}
+
+// A sample is only refused if there's no curve, or it misses the curve. Otherwise it gets the
+// likeliest ranges for its own measurement at its own probability, and their flags.
+spec fn is_answer_to(request: SampleRequest, curve: Frozen<Curve>?, answer: Answer) -> Bool {
+  calibration = curve else return answer is :refused(Refusal { code: :no_curve, .. })
+  measurement = Measurement { age: request.age, error: request.error }
+  if calibration.is_missed_by(measurement) {
+    return answer is :refused(Refusal { code: :off_curve, .. })
+  }
+
+  wanted = protocol.wanted(request.probability)
+  answer is :sample(date)
+    and date.ranges == dating.calibrate(calibration, measurement).likeliest(wanted)
+    and are_well_formed(date.ranges, calibration.youngest, calibration.oldest(), wanted)
+    and dating.are_flags(date.off_curve, calibration, measurement, date.ranges)
 }
