@@ -6,7 +6,7 @@ import ./curve { Curve, Measurement, Point, max_span }
 import ./dating
 import ./group { Group, Member }
 import ./protocol {
-  Answer, Call, CurveSpan, Id, Refusal, Reply, SampleDate, SampleRequest, SequenceRequest,
+  Answer, Call, Content, CurveSpan, Id, Refusal, Reply, SampleDate, SampleRequest, SequenceRequest,
 }
 import ./ranges { are_well_formed }
 
@@ -23,8 +23,20 @@ pub type Batch {
   waiting: Map<Id, SequenceRequest> = Map(),
   named_by: Map<Id, List<Id>> = Map(),  // the sequences that name each call that's yet to arrive
   ready: Deque<Group> = Deque(),
+  sent: ProofOnly<SpecMap<Id, Content>> = proof_only(SpecMap()),  // the first call with each id
 }
-  claim every id, _ in @waiting { @calls.has(id) }
+  claim every id: Id { @calls.has(id) == @sent.has(id) }
+
+  // All that's kept under an id is what the first call with that id said.
+  claim every id, outcome in @calls {
+    if outcome is :dated(measurement) { was_measured(@sent, id, measurement) }
+  }
+
+  claim every id, request in @waiting {
+    @sent.get(id) is some(:valid(:sequence(asked))) and identical(asked, request)
+  }
+
+  claim every group in @ready.items() { is_as_asked(group, @sent, @curve) }
 
 // The number of calls that are yet to be answered.
 pub spec fn Batch.owed(self) -> Int { @waiting.size + @ready.size }
@@ -58,7 +70,12 @@ pub fn Batch.receive(edit self, call: Call) -> List<Reply> fails Refusal {
     }
   }
 
-  claim if fails { identical(self, old self) }
+  // The first call with an id stands, and a later one changes nothing.
+  claim if succeeds and not old @calls.has(call.id) {
+    identical(@sent, (old @sent).with_entry(call.id, call.content))
+  } else {
+    identical(self, old self)
+  }
 
   // A new sample is answered at once, and counts as dated just if it got ranges.
   claim if succeeds and not old @calls.has(call.id) and call.content is :valid(:sample(request)) {
@@ -77,6 +94,7 @@ pub fn Batch.receive(edit self, call: Call) -> List<Reply> fails Refusal {
   }
 
   @calls[call.id] = :undated
+  @sent = proof_only(@sent.with_entry(call.id, call.content))
   var replies = List<Reply>()
   answer = @accept(call) catch refusal { Answer.refused(refusal) }
   if answer is some(due) { replies.push(Reply { id: call.id, answer: due }) }
@@ -94,6 +112,8 @@ pub fn Batch.next_group(edit self) -> Group? {
   claim every id: Id {
     @owed_to(id) == old @owed_to(id) - Int(result is some(group) and group.id == id)
   }
+
+  claim if result is some(group) { is_as_asked(group, @sent, @curve) }
 
   @ready.pop_front()
 }
@@ -113,6 +133,7 @@ pub fn Batch.refuse_waiting(edit self) -> List<Reply> {
 // Returns none for a sequence, which is left waiting.
 fn Batch.accept(edit self, call: Call) -> Answer? fails Refusal {
   proved require @calls.has(call.id) and not @waiting.has(call.id)
+  proved require identical(@sent.get(call.id), some(call.content))
   claim @owed() == old @owed() + if succeeds and result is none { 1 } else { 0 }
   claim every id: Id {
     @owed_to(id) == old @owed_to(id) + Int(succeeds and result is none and id == call.id)
@@ -151,6 +172,8 @@ fn Batch.set_curve(edit self, points: [Point]) -> CurveSpan fails Refusal {
 }
 
 fn Batch.date_sample(edit self, id: Id, request: SampleRequest) -> SampleDate fails Refusal {
+  proved require @sent.get(id) is some(:valid(:sample(asked))) and identical(asked, request)
+
   calibration = @curve else fail Refusal { code: :no_curve, message: "send a curve first" }
   measurement = Measurement { age: request.age, error: request.error }
   if calibration.end_missed(measurement) is some(end) {
@@ -167,7 +190,7 @@ fn Batch.date_sample(edit self, id: Id, request: SampleRequest) -> SampleDate fa
 }
 
 fn Batch.add_sequence(edit self, id: Id, request: SequenceRequest) fails Refusal {
-  proved require @calls.has(id)
+  proved require @sent.get(id) is some(:valid(:sequence(asked))) and identical(asked, request)
 
   names = request.deepest_first
   if Set.of(names).size < names.size {
@@ -252,4 +275,22 @@ spec fn is_answer_to(request: SampleRequest, curve: Frozen<Curve>?, answer: Answ
     and date.ranges == dating.calibrate(calibration, measurement).likeliest(wanted)
     and are_well_formed(date.ranges, calibration.youngest, calibration.oldest(), wanted)
     and dating.are_flags(date.off_curve, calibration, measurement, date.ranges)
+}
+
+spec fn was_measured(sent: SpecMap<Id, Content>, id: Id, measurement: Measurement) -> Bool {
+  sent.get(id) is some(:valid(:sample(request)))
+    and identical(measurement.age, request.age)
+    and identical(measurement.error, request.error)
+}
+
+// Whether the group has the connection's curve, the probability of its own sequence call, and the
+// measurements of just the samples that the call names, in that order.
+spec fn is_as_asked(group: Group, sent: SpecMap<Id, Content>, curve: Frozen<Curve>?) -> Bool {
+  sent.get(group.id) is some(:valid(:sequence(request)))
+    and identical(curve, some(group.curve))
+    and group.wanted == protocol.wanted(request.probability)
+    and group.members.size == request.deepest_first.size
+    and every at, member in group.members {
+      member.id == request.deepest_first[at] and was_measured(sent, member.id, member.measurement)
+    }
 }
