@@ -2,6 +2,8 @@
 //
 // A sequence call is *waiting* until its samples have been dated, and then its group is *ready* to
 // be refined. Any other call is answered as it's received.
+part batch_spec
+
 import ./curve { Curve, Measurement, Point, max_span }
 import ./dating
 import ./group { Group, Member }
@@ -38,20 +40,24 @@ pub type Batch {
 
   claim every group in @ready.items() { is_as_asked(group, @sent, @curve) }
 
-// The number of calls that are yet to be answered.
-pub spec fn Batch.owed(self) -> Int { @waiting.size + @ready.size }
+  // A call that has been received stands, and so do its outcome and the curve.
+  claim every pub method {
+    every id: Id {
+      if old @calls.has(id) {
+        identical(@sent.get(id), (old @sent).get(id))
+          and identical(@calls.get(id), (old @calls).get(id))
+      }
+    } and (old @curve is none or identical(@curve, old @curve))
+  }
 
-// The number of those that have this id.
-pub spec fn Batch.owed_to(self, id: Id) -> Int {
-  Int(@waiting.has(id)) + @ready.items().count(group => group.id == id)
-}
-
-spec fn Batch.is_dated(self, id: Id) -> Bool { @calls.get(id) is some(:dated(_)) }
-
-spec fn count_to(replies: [Reply], id: Id) -> Int { replies.count(reply => reply.id == id) }
+  // A sequence only waits while it has to. The helpers of `receive` break this for a moment, so
+  // it's claimed of `new` and each public method, and not of every value.
+  claim every pub method {
+    if old @is_settled() { @is_settled() }
+  }
 
 pub fn Batch.new() -> Batch {
-  claim result.owed() == 0
+  claim result.owed() == 0 and result.is_settled()
 
   Batch {}
 }
@@ -77,6 +83,24 @@ pub fn Batch.receive(edit self, call: Call) -> List<Reply> fails Refusal {
     identical(self, old self)
   }
 
+  // Any reply but the call's own refuses a sequence that names something other than a dated sample.
+  // A new sequence that's within the rules gets no other kind here.
+  claim if succeeds {
+    every at, reply in result {
+      @is_spoiled(reply) or (at == 0 and reply.id == call.id and not old @admits_sequence(call))
+    }
+  }
+
+  // Only such a sequence counts toward the limit on names.
+  claim @name_count
+    == old @name_count
+      + if succeeds and old @admits_sequence(call) { name_count_of(call) } else { 0 }
+
+  // The curve is the first good one that was sent.
+  claim if succeeds and old @curve is none and not old @calls.has(call.id) {
+    is_curve_of(call, @curve)
+  }
+
   // A new sample is answered at once, and counts as dated just if it got ranges.
   claim if succeeds and not old @calls.has(call.id) and call.content is :valid(:sample(request)) {
     result.first() is some(reply)
@@ -95,14 +119,20 @@ pub fn Batch.receive(edit self, call: Call) -> List<Reply> fails Refusal {
 
   @calls[call.id] = :undated
   @sent = proof_only(@sent.with_entry(call.id, call.content))
+  prove if old @is_settled() {
+    every id, request in @waiting {
+      every name in request.deepest_first { name != call.id or @is_listed(id, call.id) }
+    }
+  }
+
+  prove if old @is_settled() { @is_settled_but_for_arrival(call.id) }
   var replies = List<Reply>()
   answer = @accept(call) catch refusal { Answer.refused(refusal) }
   if answer is some(due) { replies.push(Reply { id: call.id, answer: due }) }
 
-  // A new sequence may already have all its samples.
-  @settle(call.id, edit replies)
-  for id in @named_by.swap_remove(call.id) else [] { @settle(id, edit replies) }
+  prove if old @is_settled() { @is_settled_but_for_arrival(call.id) }
 
+  @settle_after(call.id, edit replies)
   replies
 }
 
@@ -122,6 +152,9 @@ pub fn Batch.next_group(edit self) -> Group? {
 pub fn Batch.refuse_waiting(edit self) -> List<Reply> {
   claim result.size + @owed() == old @owed() and @waiting.is_empty()
   claim every id: Id { count_to(result, id) + @owed_to(id) == old @owed_to(id) }
+  claim every reply in result {
+    reply.answer is :refused(Refusal { code: :incomplete_sequence, .. })
+  }
 
   abandoned = replace(edit @waiting, Map())
   abandoned.map((id, request) => {
@@ -134,6 +167,14 @@ pub fn Batch.refuse_waiting(edit self) -> List<Reply> {
 fn Batch.accept(edit self, call: Call) -> Answer? fails Refusal {
   proved require @calls.has(call.id) and not @waiting.has(call.id)
   proved require identical(@sent.get(call.id), some(call.content))
+  claim if old @curve is none { is_curve_of(call, @curve) } else { identical(@curve, old @curve) }
+  claim every id: Id {
+    id == call.id or identical(@calls.get(id), (old @calls).get(id))
+  }
+
+  claim @name_count == old @name_count + if succeeds { name_count_of(call) } else { 0 }
+  claim if call.content is :valid(:sequence(request)) { succeeds == old @allows(request) }
+  claim if old @is_settled_but_for_arrival(call.id) { @is_settled_but_for_arrival(call.id) }
   claim @owed() == old @owed() + if succeeds and result is none { 1 } else { 0 }
   claim every id: Id {
     @owed_to(id) == old @owed_to(id) + Int(succeeds and result is none and id == call.id)
@@ -191,6 +232,18 @@ fn Batch.date_sample(edit self, id: Id, request: SampleRequest) -> SampleDate fa
 
 fn Batch.add_sequence(edit self, id: Id, request: SequenceRequest) fails Refusal {
   proved require @sent.get(id) is some(:valid(:sequence(asked))) and identical(asked, request)
+  claim succeeds == old @allows(request)
+
+  // It's listed under each call that it lacks, and no other sequence's listing is lost.
+  claim if succeeds {
+    every name in request.deepest_first { @calls.has(name) or @is_listed(id, name) }
+  }
+
+  claim every other: Id {
+    every name: Id {
+      if old @is_listed(other, name) { @is_listed(other, name) }
+    }
+  }
 
   names = request.deepest_first
   if Set.of(names).size < names.size {
@@ -203,8 +256,40 @@ fn Batch.add_sequence(edit self, id: Id, request: SequenceRequest) fails Refusal
 
   @name_count += names.size
   @waiting[id] = request
-  for name in names {
+  for at, name in names {
+    invariant every done in names[..at] { @calls.has(done) or @is_listed(id, done) }
+    invariant every other: Id {
+      every listed: Id {
+        if old @is_listed(other, listed) { @is_listed(other, listed) }
+      }
+    }
+
     if not @calls.has(name) { @named_by.get_or_insert(name, []).push(id) }
+  }
+}
+
+// Settles the sequences that this call affects.
+fn Batch.settle_after(edit self, arrived: Id, edit replies: List<Reply>) {
+  proved require @calls.has(arrived)
+  claim replies.size + @owed() == old replies.size + old @owed()
+  claim every id: Id {
+    count_to(replies, id) + @owed_to(id) == count_to(old replies, id) + old @owed_to(id)
+  }
+
+  claim (old replies).is_prefix_of(replies)
+  claim every at in old replies.size..replies.size { @is_spoiled(replies[at]) }
+  claim if old @is_settled_but_for_arrival(arrived) { @is_settled() }
+
+  spec was_settled = @is_settled_but_for_arrival(arrived)
+
+  // A new sequence may already have all its samples.
+  @settle(arrived, edit replies)
+  ids = @named_by.swap_remove(arrived) else []
+  for at, id in ids {
+    invariant if was_settled { @is_settled_but_for(ids[at..]) }
+    invariant every k in old replies.size..replies.size { @is_spoiled(replies[k]) }
+
+    @settle(id, edit replies)
   }
 }
 
@@ -212,6 +297,9 @@ fn Batch.add_sequence(edit self, id: Id, request: SequenceRequest) fails Refusal
 fn Batch.settle(edit self, id: Id, edit replies: List<Reply>) {
   claim replies.size + @owed() == old replies.size + old @owed()
   claim (old replies).is_prefix_of(replies)
+  claim every at in old replies.size..replies.size { @is_spoiled(replies[at]) }
+  claim if @waiting.get(id) is some(request) { @must_wait(request.deepest_first) }
+  claim every other, request in @waiting { identical((old @waiting).get(other), some(request)) }
   claim every other: Id {
     count_to(replies, other) + @owed_to(other) == count_to(old replies, other) + old @owed_to(other)
   }
@@ -239,6 +327,7 @@ fn Batch.gather(self, names: [Id]) -> Gathered {
   // A group is complete just when all its samples are dated, and has those, in the stated order.
   claim (result is :complete(_)) == every id in names { @calls.get(id) is some(:dated(_)) }
   claim if result is :complete(members) { @are_members(members, names) }
+  claim (result is :incomplete) == @must_wait(names)
 
   var members = List<Member>()
   for at, id in names {
@@ -251,46 +340,4 @@ fn Batch.gather(self, names: [Id]) -> Gathered {
   }
 
   if members.size == names.size { :complete(members) } else { :incomplete }
-}
-
-spec fn Batch.are_members(self, members: [Member], names: [Id]) -> Bool {
-  members.size == names.size and every at, member in members {
-    member.id == names[at]
-      and @calls.get(member.id) is some(:dated(measurement))
-      and identical(member.measurement, measurement)
-  }
-}
-
-// A sample is only refused if there's no curve, or it misses the curve. Otherwise it gets the
-// likeliest ranges for its own measurement at its own probability, and their flags.
-spec fn is_answer_to(request: SampleRequest, curve: Frozen<Curve>?, answer: Answer) -> Bool {
-  calibration = curve else return answer is :refused(Refusal { code: :no_curve, .. })
-  measurement = Measurement { age: request.age, error: request.error }
-  if calibration.is_missed_by(measurement) {
-    return answer is :refused(Refusal { code: :off_curve, .. })
-  }
-
-  wanted = protocol.wanted(request.probability)
-  answer is :sample(date)
-    and date.ranges == dating.calibrate(calibration, measurement).likeliest(wanted)
-    and are_well_formed(date.ranges, calibration.youngest, calibration.oldest(), wanted)
-    and dating.are_flags(date.off_curve, calibration, measurement, date.ranges)
-}
-
-spec fn was_measured(sent: SpecMap<Id, Content>, id: Id, measurement: Measurement) -> Bool {
-  sent.get(id) is some(:valid(:sample(request)))
-    and identical(measurement.age, request.age)
-    and identical(measurement.error, request.error)
-}
-
-// Whether the group has the connection's curve, the probability of its own sequence call, and the
-// measurements of just the samples that the call names, in that order.
-spec fn is_as_asked(group: Group, sent: SpecMap<Id, Content>, curve: Frozen<Curve>?) -> Bool {
-  sent.get(group.id) is some(:valid(:sequence(request)))
-    and identical(curve, some(group.curve))
-    and group.wanted == protocol.wanted(request.probability)
-    and group.members.size == request.deepest_first.size
-    and every at, member in group.members {
-      member.id == request.deepest_first[at] and was_measured(sent, member.id, member.measurement)
-    }
 }
