@@ -1,7 +1,10 @@
 // These tests run the real main on a simulated network and clock.
-import json
+import json { Json }
+import random
 import tasks
 import server/scenarios { checkpoint, send_sigterm, wait, write_bytes }
+import ./model { Dated }
+import ./ranges { Range }
 
 // On this curve, a radiocarbon age is its calendar year.
 const curve_call = `{"id":"c","call":"curve","points":[[0,0,0],[2000,2000,0]]}`
@@ -236,5 +239,124 @@ test "the calls before a bad line are still answered" with scenarios {
     expect replies[2].starts_with(`{"reply":"sequence","id":"s"`)
     expect replies[3].contains("bad_line")
     expect replies[4..] == ["closed"]
+  })
+}
+
+type Ask = sample(Dated) | sequence(List<Text>) | garbled
+data DrawnCall { id: Text, ask: Ask, probability: F64? }
+
+// Draws ten samples, some of them garbled or off the curve, and eight sequences, in any order. A
+// few ids are repeated, and a few names are repeated, never sent or not those of samples.
+fn draw_calls(edit rng: random.Rng) -> List<DrawnCall> {
+  var calls = List<DrawnCall>()
+  for at in 0..18 {
+    var ask = Ask.sample((rng.between(-50, 260), rng.between(8, 16)))
+    if at >= 10 {
+      names =
+        List.filled_by(rng.between(1, 3), _ => "{rng.below(if rng.chance(0.9) { 10 } else { 20 })}")
+      ask = :sequence(names)
+    }
+
+    calls.push(DrawnCall {
+      id: "{if rng.chance(0.05) { rng.below(18) } else { at }}",
+      ask: if rng.chance(0.05) { :garbled } else { ask },
+      probability: if rng.chance(0.2) { none } else { F64(rng.between(1, 1000)) / 1000 },
+    })
+  }
+
+  rng.shuffle(edit calls)
+  calls
+}
+
+fn DrawnCall.line(self) -> Text {
+  call = match @ask {
+    :sample((age, error)) => sample_call(@id, age).replace(`"error":50`, `"error":` + "{error}")
+    :sequence(names) => sequence_call(@id, names)
+    :garbled => `{"id":"` + @id + `","call":"sample"}`
+  }
+
+  if @probability is some(probability) { with_probability(call, "{probability}") } else { call }
+}
+
+// Any reply, or one sample of a sequence's, as a client reads it.
+data Heard is Json {
+  id: Text = "",
+  reply: Text = "",
+  code: Text = "",
+  off_curve: List<Text> = [],
+  ranges: List<Range> = [],
+  samples: List<Heard> = [],
+}
+
+// Checks the reply to a call that was the first with its id. `firsts` has all such calls.
+fn Heard.expect_answers(self, call: DrawnCall, firsts: Map<Text, DrawnCall>, curve: [Dated]) {
+  wanted = call.probability else 0.954
+  match call.ask {
+    :garbled => expect @code == "bad_call"
+    :sample(sample) if model.misses(curve, sample) => expect @code == "off_curve"
+    :sample(sample) => {
+      expect @reply == "sample"
+      model.expect_likeliest(@ranges, model.alone(curve, sample), wanted)
+      expect @off_curve == model.flags(curve, sample, @ranges)
+    }
+    :sequence(names) => {
+      arrived = names.filter_map(name => firsts.get(name)?.ask)
+      dated = arrived.filter_map(ask => {
+        if ask is :sample(sample) and not model.misses(curve, sample) { sample } else { none }
+      })
+
+      if Set.of(names).size < names.size {
+        expect @code == "bad_call"
+      } else if dated.size < arrived.size {
+        expect @code == "bad_member"
+      } else if dated.size < names.size {
+        expect @code == "incomplete_sequence"
+      } else if not model.is_possible(curve, dated) {
+        expect @code == "impossible_sequence"
+      } else {
+        expect @reply == "sequence" and @samples.map(member => member.id) == names
+        for at, probabilities in model.in_sequence(curve, dated) {
+          member = @samples[at]
+          model.expect_likeliest(member.ranges, probabilities, wanted)
+          expect member.off_curve == model.flags(curve, dated[at], member.ranges)
+        }
+      }
+    }
+  }
+}
+
+test "two laboratories at once get the model's reply to each call, once" (seed: u32)
+    with scenarios {
+  var rng = random.new(seed)
+  labs = List.filled_by(2, _ => {
+    curve = List.filled_by(40, year => (4 * year + rng.below(50), rng.below(8)))
+    (curve, draw_calls(edit rng))
+  })
+
+  with_server(() => {
+    received = tasks.map_index(labs.size, lab => {
+      (curve, calls) = labs[lab]
+      points = List.filled_by(curve.size, year => (year, curve[year].0, curve[year].1))
+      first_line = `{"id":"c","call":"curve","points":` + json.encode(points) + `}`
+
+      // The bad line ends the connection, which settles the sequences that are still waiting.
+      send("lab-{lab}", [first_line] + calls.map(call => call.line()) + ["end"])
+    })
+
+    for lab, (curve, calls) in labs {
+      lines = received[lab]
+      expect lines.size == calls.size + 3 and lines.last() == "closed"
+      replies = lines[1..=calls.size].map(line => json.decode<Heard>(line))
+
+      var firsts = Map<Text, DrawnCall>()
+      for call in calls { _ = firsts.get_or_insert(call.id, call) }
+      for id, call in firsts {
+        own = replies.filter(reply => reply.id == id)
+        expect own.size == calls.count(other => other.id == id)
+        answers = own.filter(reply => reply.code != "duplicate_id")
+        expect answers.size == 1
+        answers[0].expect_answers(call, firsts, curve)
+      }
+    }
   })
 }

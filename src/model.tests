@@ -41,6 +41,44 @@ fn normalized(shares: [F64]) -> List<F64> {
   shares.map(share => share / total)
 }
 
+// Whether some choice of years from the samples' 99.99% ranges has none older than the one below.
+pub fn is_possible(curve: [Dated], samples: [Dated]) -> Bool {
+  var open_years = List.filled_by(curve.size, year => year)
+  for sample in samples {
+    own = alone(curve, sample)
+    open_years = List.filled_by(curve.size, year => year).filter(year => {
+      own.filter(other => other > own[year]).sum() < 0.9999
+        and open_years.any(below => year <= below)
+    })
+  }
+
+  not open_years.is_empty()
+}
+
+// Whether the sample is over four standard deviations to the same side of every year.
+pub fn misses(curve: [Dated], sample: Dated) -> Bool {
+  curve.all(year => is_well_older(sample, year)) or curve.all(year => is_well_older(year, sample))
+}
+
+pub fn flags(curve: [Dated], sample: Dated, ranges: [Range]) -> List<Text> {
+  last = curve.size - 1
+  var ends = List<Text>()
+  if not is_well_older(sample, curve[0]) or ranges.any(range => range.youngest == 0) {
+    ends.push("young")
+  }
+
+  if not is_well_older(curve[last], sample) or ranges.any(range => range.oldest == last) {
+    ends.push("old")
+  }
+
+  ends
+}
+
+fn is_well_older(first: Dated, second: Dated) -> Bool {
+  gap = first.0 - second.0
+  gap > 0 and gap * gap > 16 * (first.1 * first.1 + second.1 * second.1)
+}
+
 // The server rounds each year to twelve digits, so years that are closer than this may go either
 // way.
 const rounding = 1e-10
