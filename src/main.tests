@@ -233,6 +233,21 @@ test "a sequence waits through an hour of silence, and is then refused" with sce
   })
 }
 
+test "a client that stalls partway through a line is dropped after a minute" with scenarios {
+  with_server(() => {
+    _ = send("lab", [curve_call, sequence_call("s", ["a"])])
+    _ = write_bytes("lab", `{"id":"a",`, 1s)
+    wait(55s)
+    expect send("lab", []) == []
+    wait(10s)
+    expect send("lab", []) == [
+      refusal("s", "incomplete_sequence", "never received a"),
+      `{"reply":"refused","code":"idle","message":"the connection was silent for too long"}`,
+      "closed",
+    ]
+  })
+}
+
 test "the calls before a bad line are still answered" with scenarios {
   with_server(() => {
     replies = send("lab", [curve_call, sample_call("a", 500), sequence_call("s", ["a"]), "oops"])

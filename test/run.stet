@@ -85,6 +85,16 @@ fn start_sequence(port: net.Port, sample_count: Size) -> Client {
   client
 }
 
+// Returns a client whose samples, and then a sequence "s", have arrived and are being answered.
+fn start_batch(port: net.Port, ids: [Text]) -> Client {
+  var client = Client(port)
+  client.send([curve_call(100_000)])
+  client.must_receive(["c curve"])
+  client.send((["first"] + ids).map(id => sample_call(id, 5000)) + [sequence_call("s", ["first"])])
+  client.must_receive(["first sample"])
+  client
+}
+
 fn check_sample_overtakes_largest_sequence(port: net.Port) {
   var client = start_sequence(port, 1000)
   client.send([sample_call("late", 5000)])
@@ -104,10 +114,16 @@ fn main() {
   check_longest_line(port)
   check_sample_overtakes_largest_sequence(port)
 
-  // A shutdown lets a sequence finish.
-  var client = start_sequence(port, 100)
+  // A shutdown lets a sequence finish, and a batch that has arrived.
+  var refining = start_sequence(port, 100)
+  ids = List.filled_by(300, at => "sample-{at}")
+  var dating = start_batch(port, ids)
   (_, stopped) = tasks.all(
-    () => client.must_receive(["s sequence", "- shutting_down", "closed"]),
+    () => {
+      dating.must_receive(ids.map(id => "{id} sample"))
+      dating.must_receive(["s sequence", "- shutting_down", "closed"])
+      refining.must_receive(["s sequence", "- shutting_down", "closed"])
+    },
     () => exec.stop(server, :term, 40s),
   )
   if stopped is not :exited(0) { panic("the server didn't stop cleanly") }
