@@ -35,6 +35,13 @@ pub type Curve { pub readonly youngest: Year, readings: List<Reading> }
 
 // Joins the points, which may come in any order, by straight lines.
 pub fn Curve.new(points: [Point]) -> Curve {
+  // It runs from the youngest point to the oldest.
+  claim if succeeds {
+    every point in points { result.youngest <= point.0 <= result.oldest() }
+      and any point in points { point.0 == result.youngest }
+      and any point in points { point.0 == result.oldest() }
+  }
+
   sorted = points.sorted_by(point => point.0)
   if sorted.size < 2 { fail BadCurve.too_few_points }
   (oldest, age, error) = sorted[sorted.size - 1]
@@ -43,6 +50,8 @@ pub fn Curve.new(points: [Point]) -> Curve {
 
   var readings = List<Reading>()
   for at in 1..sorted.size {
+    invariant readings.size == sorted[at - 1].0 - youngest
+
     (start, start_age, start_error) = sorted[at - 1]
     (end, end_age, end_error) = sorted[at]
     if start == end { fail BadCurve.repeated_year(start) }
