@@ -1,4 +1,4 @@
-import ./curve { Age }
+import ./curve { Age, SampleError }
 import ./protocol { CurveRequest, Names }
 
 fn with_curve() -> Batch {
@@ -110,4 +110,56 @@ test "every call gets exactly one reply" (steps: [Step]) {
     expect replies.count(reply => reply.starts_with(id.name))
       == calls.count(call => call.id == id.name)
   }
+}
+
+test "a bad curve says what's wrong, and leaves room for a good one" {
+  var batch = Batch()
+  repeated = CurveRequest { points: [(5, 1.0, 1.0), (5, 2.0, 1.0)] }
+  expect batch.receive(Call { id: "a", content: :valid(:curve(repeated)) })
+    == [protocol.refuse("a", :bad_curve, "the year 5 has more than one point")]
+
+  long = CurveRequest { points: [(0, 1.0, 1.0), (100_001, 2.0, 1.0)] }
+  expect batch.receive(Call { id: "b", content: :valid(:curve(long)) })
+    == [protocol.refuse("b", :bad_curve, "a curve may span 100000 years")]
+
+  good = CurveRequest { points: [(5, 1.0, 1.0), (6, 2.0, 1.0)] }
+  expect batch.play(Call { id: "c", content: :valid(:curve(good)) }) == ["c curve"]
+}
+
+const extreme_ages: List<Age> = [-1e6, -333_333.3, 0.0, 0.002, 400_000.0, 1e6]
+const extreme_errors: List<SampleError> = [0.001, 1.0, 1e6]
+
+// Positions in those two lists.
+type AgeAt = Int where 0 <= it < 6
+type ErrorAt = Int where 0 <= it < 3
+
+// The claims only cover calls that return, and can't rule out a panic in the floating point.
+test "the most extreme numbers that a client may send are answered" (
+  readings: [(AgeAt, ErrorAt?); 4],
+  samples: [(AgeAt, ErrorAt); 3],
+) {
+  points = List<Point>.filled_by(readings.size, at => {
+    (age, error) = readings[at]
+    (1_000_000 - at * at, extreme_ages[age], if error is some(e) { extreme_errors[e] } else { 0.0 })
+  })
+
+  var batch = Batch()
+  _ = batch.receive(Call { id: "curve", content: :valid(:curve(CurveRequest { points })) })
+
+  var dated = List<Id>()
+  for at, (age, error) in samples {
+    id: Id = "{at}"
+    request = SampleRequest { age: extreme_ages[age], error: extreme_errors[error] }
+    :sample(alone) =
+      batch.receive(Call { id, content: :valid(:sample(request)) })[0].answer else continue
+
+    expect batch.receive(sequence("only {id}", [id])) == []
+    only = batch.next_group() else panic("its sample is dated")
+    expect only.refine().answer is :sequence(dates) and dates.samples[0].ranges == alone.ranges
+    dated.push(id)
+  }
+
+  if dated.is_empty() { return }
+  replies = batch.play(sequence("all", dated))
+  expect replies == ["all sequence"] or replies == ["all impossible_sequence"]
 }

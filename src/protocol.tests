@@ -26,3 +26,10 @@ test "a probability is rounded up, but only if it has too many digits" {
   expect wanted(1e-300) == 0.000001
   expect wanted(0.9999999) == 1
 }
+
+type Millionths = Int where 1 <= it <= 1_000_000
+
+test "six places are kept as they are, and any more never round down" (units: Millionths) {
+  expect wanted(F64(units) / 1e6).units == units
+  expect wanted((F64(units) - each(1e-6, 0.5, 0.999_999)) / 1e6).units == units
+}
