@@ -93,8 +93,10 @@ fn refined_ranges(calibration: Curve, samples: [Measurement], wanted: Wanted) ->
   for block, below_block in reverse below_blocks(calibration, samples) {
     spec done = min(block * block_size, samples.size)
 
+    // The samples from `done` up are refined, and `above` has all that they say of the next one
+    // down.
     invariant identical(above, above_sample(calibration, samples, done - 1))
-    invariant are_refined_from(done, refined, calibration, samples, wanted)
+      and are_refined_from(done, refined, calibration, samples, wanted)
     invariant range_count == refined_count_from(done, calibration, samples, wanted)
 
     start = block * block_size
@@ -135,10 +137,6 @@ fn below_blocks(calibration: Curve, samples: [Measurement]) -> List<List<F64>> {
   var kept = List<List<F64>>(), below = unconstrained(calibration)
   for at, sample in samples {
     invariant identical(below, below_sample(calibration, samples, at))
-    invariant kept.size == at.ceil_div(block_size)
-    invariant every block, logs in kept {
-      identical(logs, below_sample(calibration, samples, block * block_size))
-    }
 
     if at % block_size == 0 {
       kept.push(below)
