@@ -10,6 +10,8 @@
   would be made up, so it's refused with the code `off_curve`.
 - **May two samples of a sequence share a year?** Here they may, since years are whole and two
   layers can form in one.
+- **Does rule 7 cover a call that arrives after a shutdown has begun?** Here it doesn't. Such a call
+  may be answered, or the connection may end first, occasionally without a `shutting_down` line.
 
 ## Rules that must always hold
 1. My ranges are whole years of my curve, and never overlap.
@@ -28,6 +30,8 @@
 - A repeated id is refused, and the first call with that id stands.
 - A sequence is refused as soon as one of its samples is, without waiting for the others.
 - A sequence uses its own `probability`, and not its samples'. It may have just one sample.
+- The limit of 100,000 ranges applies to a sequence's reply, and also to its samples' 99.99% ranges.
+  An impossible sequence with too many of those is refused as `over_limit`.
 - A connection's sequences are refined one at a time, in the order that they became complete.
 - A probability of 1 gives every year that's more than about 5e-13 times as likely as the likeliest.
 - Blank lines are ignored, and the last line before a close needs no line ending.

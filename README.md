@@ -99,24 +99,39 @@ sampling, so the same calls always get the same answer. There are no phase bound
 models or reservoir offsets, and the curve's errors are treated as independent between samples.
 
 ## What's proved, and what's tested
-Each year's probability is worked out in floating point, and rounded to about twelve digits of the
-likeliest year's. That part is only tested: against known answers, and for sequences against a sum
-over every ordered choice of years. The proofs take those probabilities as given.
+The proofs run from a call that has been parsed to a reply that's ready to be written. Two things
+around them are only tested.
+
+**Each year's probability** is worked out in floating point, and rounded to about twelve digits of
+the likeliest year's. The proofs take those probabilities as given, so they wouldn't notice a slip in
+the interpolation, the density or a step of a sequence's sums. Those are tested against known
+answers, and against a plain model for sequences of up to 98 samples. The model is itself tested
+against a sum over every ordered choice of years.
+
+**The connection** reads and writes JSON, passes groups to a helper thread and sends the replies.
+Generated batches on two connections at once are compared with the model, reply by reply.
 
 | Proved | Only tested |
 |-|-|
-| Ranges never overlap or touch. A single sample's are within the curve. | That a sequence's are within the curve. |
-| Ranges hold at least the requested probability, and their stated probabilities add up to at least that. | Reading and rounding the request, and each range's own share. |
+| A curve runs from its youngest point to its oldest. A connection uses the first good one that it sent. | Which curves are refused. |
+| The ranges in a reply, for a sample or a sequence, are within the curve and never overlap or touch. | |
+| They hold at least the probability that their own call asked for, and their stated probabilities add up to at least that. | Rounding the request up to six places, and each range's own share. |
 | Every year in a range is likelier than every year left out, and none is included once the likelier ones suffice. So peaks aren't joined across excluded years. | |
-| The rule for flags marks each end of the curve that a range reaches. | That replies carry those flags, and the rules about four standard deviations. |
-| The check on a sequence's order passes exactly when some choice of years from the ranges that it's given is in order. | That it's given the 99.99% ranges, and that failing it leads to a refusal. |
-| A group counts as complete exactly when all its samples are dated, and has those samples in the stated order. | That it's looked at again as each sample arrives. |
-| Each call within the connection's limit adds exactly one to the number of replies that are made or owed. | That each has the right id and is delivered, and that samples don't wait for a sequence. |
+| A sample with a new id gets the ranges of its own measurement, without waiting for any other call. It's refused just if there's no curve, or it's over four standard deviations beyond every year. | That it isn't held up while a sequence is being refined. |
+| An end is flagged, for a sample or a member of a sequence, just if a range reaches it or the measurement is beyond it or within four standard deviations. | |
+| A sequence is refined from just the samples that it names, in the stated order, whichever call came first. Each gets its own ranges under its own id, and working in blocks doesn't change them. | |
+| An impossible sequence never gets ranges, and a possible one is never called impossible. | Which sample the message blames. |
+| A sequence with a new id is otherwise only refused if it repeats a name, names a call that isn't a dated sample, is over a limit, or lacks a sample when the waiting ones are given up. | That they're only given up when the connection ends, and that too many ranges are always refused. |
+| A sequence stops waiting as soon as all of its samples are dated, or it names a call that arrived and wasn't. | That groups are then refined, in order. |
+| Each call within the connection's limit adds exactly one reply, made or owed, and that has its id. A repeated id changes nothing else. | That each reply is delivered, once. |
 
-Indexes and arithmetic that the compiler can't prove safe are checked at run time.
+The proofs cover calls that return. They don't rule out a panic, which would reset that connection:
+indexes and arithmetic that the compiler can't prove safe are checked at run time, and so is the
+floating point. A test tries the most extreme numbers that a client may send.
 
 ## The code
 In src/, `curve`, `dating`, `ranges`, `order` and `sequence` are the mathematics. `protocol` has the
 messages, `batch` has one connection's calls and the rules for answering them, and `group` is a
 sequence that's complete. Only `talk`, which runs a connection, and `refiner`, which works on its
-groups in the background, ever wait. test/run.stet tries the built server at its limits.
+groups in the background, ever wait. `batch_spec` and `sequence_spec` define the terms that the claims
+use, and model.tests is the plain model. test/run.stet tries the built server at its limits.
