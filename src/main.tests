@@ -10,6 +10,9 @@ import ./ranges { Range }
 const curve_call = `{"id":"c","call":"curve","points":[[0,0,0],[2000,2000,0]]}`
 const curve_reply = `{"reply":"curve","id":"c","youngest":0,"oldest":2000}`
 
+const shutdown_reply =
+  `{"reply":"refused","code":"shutting_down","message":"the server is shutting down"}`
+
 fn with_server(scenario: fn()) {
   scenarios.run(main, settings: ["--listen", "127.0.0.1:8090"], scenario)
 }
@@ -211,11 +214,41 @@ test "a sequence that's waiting at a shutdown is told what it lacked" with scena
   with_server(() => {
     _ = send("lab", [curve_call, sequence_call("s", ["a", "b", "d"]), sample_call("b", 500)])
     send_sigterm()
+    expect send("lab", [])
+      == [refusal("s", "incomplete_sequence", "never received a, d"), shutdown_reply, "closed"]
+  })
+}
+
+test "every sequence that's waiting at a shutdown is refused, and not just the first"
+    with scenarios {
+  with_server(() => {
+    _ = send("lab", [curve_call, sequence_call("s", ["a"]), sequence_call("t", ["b"])])
+    send_sigterm()
     expect send("lab", []) == [
-      refusal("s", "incomplete_sequence", "never received a, d"),
-      `{"reply":"refused","code":"shutting_down","message":"the server is shutting down"}`,
+      refusal("s", "incomplete_sequence", "never received a"),
+      refusal("t", "incomplete_sequence", "never received b"),
+      shutdown_reply,
       "closed",
     ]
+  })
+}
+
+// Sends the lines after a delay, and returns all that arrives until the connection ends.
+fn send_last(connection: Str, delay_ms: Int, lines: [Text]) -> List<Text> {
+  _ = tasks.sleep(Duration.from_ms(delay_ms))
+  received = send(connection, lines)
+  if received.has("closed") { received } else { received + send(connection, []) }
+}
+
+test "a client whose sample crosses a shutdown is told of the shutdown" with scenarios {
+  with_server(() => {
+    _ = send("lab", [curve_call])
+    (_, replies) = simulate(
+      only: [],
+      () => tasks.all(() => send_sigterm(), () => send_last("lab", 2, [sample_call("a", 500)])),
+    )
+
+    expect replies.last_items(2) == [shutdown_reply, "closed"]
   })
 }
 
