@@ -408,3 +408,30 @@ test "two laboratories at once get the model's reply to each call, once" (seed: 
     }
   })
 }
+
+test "whenever a shutdown comes, each call that was taken is answered before the goodbye" (
+  seed: u32,
+) with scenarios {
+  var rng = random.new(seed)
+  calls = draw_calls(edit rng)
+  lines = calls.map(call => call.line())
+  early_count = rng.between(0, calls.size)
+  sent_count = min(early_count + rng.below(3), calls.size)
+  delay_ms = rng.below(6)
+
+  with_server(() => {
+    early = send("lab", [curve_call] + lines[..early_count])[1..]
+    (_, late) = simulate(
+      only: [],
+      () => tasks.all(
+        () => send_sigterm(),
+        () => send_last("lab", delay_ms, lines[early_count..sent_count]),
+      ),
+    )
+
+    expect late.last_items(2) == [shutdown_reply, "closed"]
+    answered = (early + late[..late.size - 2]).map(id_of)
+    expect early_count <= answered.size <= sent_count
+    expect answered.sorted() == calls[..answered.size].map(call => call.id).sorted()
+  })
+}
