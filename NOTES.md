@@ -10,8 +10,9 @@
   would be made up, so it's refused with the code `off_curve`.
 - **May two samples of a sequence share a year?** Here they may, since years are whole and two
   layers can form in one.
-- **Does rule 7 cover a call that arrives after a shutdown has begun?** Here it doesn't. Such a call
-  may be answered, or the connection may end first, occasionally without a `shutting_down` line.
+- **Does rule 7 cover a call that arrives after a shutdown has begun?** Here it doesn't. A
+  connection takes calls until its client has been silent for a tenth of a second. It then sends all
+  that it owes, and a `shutting_down` line. A call that has no reply by then wasn't taken.
 
 ## Rules that must always hold
 1. My ranges are whole years of my curve, and never overlap.

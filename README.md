@@ -132,6 +132,7 @@ floating point. A test tries the most extreme numbers that a client may send.
 ## The code
 In src/, `curve`, `dating`, `ranges`, `order` and `sequence` are the mathematics. `protocol` has the
 messages, `batch` has one connection's calls and the rules for answering them, and `group` is a
-sequence that's complete. Only `talk`, which runs a connection, and `refiner`, which works on its
-groups in the background, ever wait. `batch_spec` and `sequence_spec` define the terms that the claims
-use, and model.tests is the plain model. test/run.stet tries the built server at its limits.
+sequence that's complete. Only three modules ever wait: `talk` runs a connection, `refiner` works on
+its groups in the background, and `shutdown` watches for SIGTERM. `batch_spec` and `sequence_spec`
+define the terms that the claims use, and model.tests is the plain model. test/run.stet tries the built
+server at its limits.

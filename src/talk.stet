@@ -5,11 +5,15 @@ import server/listener { Connection, EndReason }
 import ./batch { Batch }
 import ./protocol { Refusal, Reply }
 import ./refiner { Refiner }
+import ./shutdown { Shutdown }
 
 const max_line_size = 8 << 20  // The longest curve fits, with a point for every year.
 
 // A client may send this much of its batch before it reads any reply.
 const max_unread_size = 32 << 20
+
+// In a shutdown, a client that's silent for this long is taken to have sent all of its calls.
+const pause_in_shutdown = 100ms
 
 pub const options: listener.Options = listener.Options {
   idle_timeout: 1h,  // A laboratory may send each sample as it's measured.
@@ -21,8 +25,13 @@ pub const options: listener.Options = listener.Options {
 }
 
 pub fn handle_connection(edit connection: Connection) {
-  with Refiner = refiner.new() {
-    tasks.cancel_when(() => serve_batch(edit connection), () => refiner.work())
+  with Refiner = refiner.new(), Shutdown = shutdown.new() {
+    tasks.cancel_when(
+      () => serve_batch(edit connection),
+      () => {
+        _ = tasks.all(() => refiner.work(), () => shutdown.watch(Refiner.changed()))
+      },
+    )
   }
 }
 
@@ -35,6 +44,8 @@ fn serve_batch(edit connection: Connection) {
       :full | :aborted | :stopped(_) => {}
     }
 
+    // A shutdown may cancel an idle connection, so it's never marked as one before its last reply.
+    connection.mark_idle()
     fail reason
   }
 
@@ -47,9 +58,6 @@ fn serve_batch(edit connection: Connection) {
 fn answer_calls(edit connection: Connection, edit calls: Batch) -> Refusal {
   loop {
     pass_groups_on(edit connection, edit calls)
-
-    // A shutdown cancels an idle connection's tasks, which would lose the group being refined.
-    if Refiner.is_free() { connection.mark_idle() }
     line = next_line(edit connection) else continue
     if line.trim().is_empty() { continue }
 
@@ -58,15 +66,25 @@ fn answer_calls(edit connection: Connection, edit calls: Batch) -> Refusal {
   }
 }
 
-// Returns none if the refiner has a reply first. The last line doesn't need a line ending.
+// Returns none if the refiner has a reply first, or a shutdown reaches another stage. The last line
+// doesn't need a line ending.
 fn next_line(edit connection: Connection) -> List<u8>? {
+  stage = Shutdown.stage()
+  if stage is :begun {
+    connection.idle_timeout = pause_in_shutdown
+    connection.read_timeout = pause_in_shutdown
+  }
+
   connection.read_line_or(
     max_line_size,
     Refiner.changed(),
-    () => Refiner.has_reply(),
-  ) catch :closed {
-    if connection.buffered_size() == 0 { fail EndReason.closed }
-    connection.read_some(max_line_size)
+    () => Refiner.has_reply() or Shutdown.stage() != stage,
+  ) catch reason {
+    match reason {
+      :closed if connection.buffered_size() > 0 => connection.read_some(max_line_size)
+      :idle if stage is :begun => fail EndReason.draining
+      else => fail reason
+    }
   }
 }
 
@@ -78,8 +96,6 @@ fn finish(edit connection: Connection, edit calls: Batch) {
     if Refiner.is_free() { break }
     _ = connection.wait_for(Refiner.changed(), forever, () => Refiner.has_reply())
   }
-
-  connection.mark_idle()
 }
 
 // Sends the refiner's reply if it has one, and gives it the next group if it's free.
