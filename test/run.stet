@@ -1,50 +1,9 @@
 // Tries the built server on what a simulation can't show: work that takes time, a client that
 // closes only its sending side, and the largest sizes.
-//
-// It's run with the program's path in PROGRAM and a free port in PORT.
 import exec
-import json
 import net
-import settings
-import streams
 import tasks
-
-type Client { socket: net.Conn, lines: streams.LineReader }
-
-fn Client.new(port: net.Port) -> Client {
-  Client { socket: net.connect("127.0.0.1", port), lines: streams.LineReader.new(1 << 24) }
-}
-
-fn Client.send(self, calls: [Text]) { @socket.add((calls.join("\n") + "\n").bytes) }
-
-// Returns the next reply's id, and its kind or its refusal's code.
-fn Client.next(edit self) -> Text {
-  if not @socket.next_line(edit @lines) { return "closed" }
-  reply = json.parse(@lines.line())
-  kind = reply.at("code").opt_text() else reply.at("reply").text()
-  "{reply.at("id").opt_text() else "-"} {kind}"
-}
-
-fn Client.must_receive(edit self, expected: [Text]) {
-  for wanted in expected {
-    received = @next()
-    if received != wanted { panic("expected {wanted}, but received {received}") }
-  }
-}
-
-// A wiggly curve with a point for every year.
-fn curve_call(span: Size) -> Text {
-  points = List.filled_by(span + 1, year => (year, F64(year) + 60 * (F64(year) / 40).sin(), 15))
-  `{"id":"c","call":"curve","points":` + json.encode(points) + `}`
-}
-
-fn sample_call(id: Str, age: Int) -> Text {
-  `{"id":"` + id + `","call":"sample","error":30,"age":` + "{age}" + `}`
-}
-
-fn sequence_call(id: Str, names: List<Text>) -> Text {
-  `{"id":"` + id + `","call":"sequence","deepest_first":` + json.encode(names) + `}`
-}
+import ./harness { Client, curve_call, sample_call, sequence_call }
 
 fn check_half_close(port: net.Port) {
   var client = Client(port)
@@ -102,13 +61,7 @@ fn check_sample_overtakes_largest_sequence(port: net.Port) {
 }
 
 fn main() {
-  program = Env.get("PROGRAM") else panic("PROGRAM isn't set")
-  port = settings.port("PORT") else panic("PORT isn't set")
-  command = exec.any_program(program, ["--listen", "127.0.0.1:{port}"])
-  :started(server) = exec.start(command, exec.Start { output: :pipe, error: :inherit })
-    else panic("the server didn't start")
-  if Exec.stream(server, :output)?.next() is none { panic("the server didn't start") }
-
+  (server, port) = harness.start_server()
   check_half_close(port)
   check_most_calls(port)
   check_longest_line(port)

@@ -1,0 +1,54 @@
+// Starts the built server and talks to it, for the scripts in this folder. They're run with the
+// program's path in PROGRAM and a free port in PORT.
+import exec
+import json
+import net
+import settings
+import streams
+
+pub fn start_server() -> (exec.Child, net.Port) {
+  program = Env.get("PROGRAM") else panic("PROGRAM isn't set")
+  port = settings.port("PORT") else panic("PORT isn't set")
+  command = exec.any_program(program, ["--listen", "127.0.0.1:{port}"])
+  :started(server) = exec.start(command, exec.Start { output: :pipe, error: :inherit })
+    else panic("the server didn't start")
+  if Exec.stream(server, :output)?.next() is none { panic("the server didn't start") }
+  (server, port)
+}
+
+pub type Client { pub socket: net.Conn, lines: streams.LineReader }
+
+pub fn Client.new(port: net.Port) -> Client {
+  Client { socket: net.connect("127.0.0.1", port), lines: streams.LineReader.new(1 << 24) }
+}
+
+pub fn Client.send(self, calls: [Text]) { @socket.add((calls.join("\n") + "\n").bytes) }
+
+// Returns the next reply's id, and its kind or its refusal's code.
+pub fn Client.next(edit self) -> Text {
+  if not @socket.next_line(edit @lines) { return "closed" }
+  reply = json.parse(@lines.line())
+  kind = reply.at("code").opt_text() else reply.at("reply").text()
+  "{reply.at("id").opt_text() else "-"} {kind}"
+}
+
+pub fn Client.must_receive(edit self, expected: [Text]) {
+  for wanted in expected {
+    received = @next()
+    if received != wanted { panic("expected {wanted}, but received {received}") }
+  }
+}
+
+// A wiggly curve with a point for every year.
+pub fn curve_call(span: Size) -> Text {
+  points = List.filled_by(span + 1, year => (year, F64(year) + 60 * (F64(year) / 40).sin(), 15))
+  `{"id":"c","call":"curve","points":` + json.encode(points) + `}`
+}
+
+pub fn sample_call(id: Str, age: Int) -> Text {
+  `{"id":"` + id + `","call":"sample","error":30,"age":` + "{age}" + `}`
+}
+
+pub fn sequence_call(id: Str, names: List<Text>) -> Text {
+  `{"id":"` + id + `","call":"sequence","deepest_first":` + json.encode(names) + `}`
+}
