@@ -45,8 +45,8 @@ pub fn curve_call(span: Size) -> Text {
   `{"id":"c","call":"curve","points":` + json.encode(points) + `}`
 }
 
-pub fn sample_call(id: Str, age: Int) -> Text {
-  `{"id":"` + id + `","call":"sample","error":30,"age":` + "{age}" + `}`
+pub fn sample_call(id: Str, age: Int, error: Int = 30) -> Text {
+  `{"id":"` + id + `","call":"sample","error":` + "{error}" + `,"age":` + "{age}" + `}`
 }
 
 pub fn sequence_call(id: Str, names: List<Text>) -> Text {

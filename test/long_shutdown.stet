@@ -5,13 +5,19 @@ import net
 import tasks
 import ./harness { Client, curve_call, sample_call, sequence_call }
 
+fn with_curve(port: net.Port) -> Client {
+  var client = Client(port)
+  client.send([curve_call(100_000)])
+  client.must_receive(["c curve"])
+  client
+}
+
 // Returns a client whose sequences, "s0" and so on, have all been taken and are ready to refine.
 fn queue_sequences(port: net.Port, count: Size, sample_count: Size) -> Client {
   names = List.filled_by(sample_count, at => "layer-{at}")
-  var client = Client(port)
-  client.send([curve_call(100_000)] + List.filled_by(count, at => sequence_call("s{at}", names)))
+  var client = with_curve(port)
+  client.send(List.filled_by(count, at => sequence_call("s{at}", names)))
   client.send(names.map(name => sample_call(name, 5000)))
-  client.must_receive(["c curve"])
   client.must_receive(names.map(name => "{name} sample"))
   client
 }
@@ -31,14 +37,38 @@ fn must_settle_sequences(edit client: Client, count: Size) {
   for at in refined_count + 1..count { client.must_receive(["s{at} shutting_down"]) }
 }
 
+// The first of the samples "0" and so on are answered, and then the client is told why no more are.
+fn must_answer_first_samples(edit client: Client) {
+  client.must_receive(["0 sample"])
+  var dated_count = 1, received = client.next()
+  while received == "{dated_count} sample" {
+    dated_count += 1
+    received = client.next()
+  }
+
+  if received != "- shutting_down" { panic("received {received} after {dated_count} samples") }
+  client.must_receive(["closed"])
+}
+
+// Each client keeps the server busy in a different way.
 fn main() {
   (server, port) = harness.start_server()
   var queued = queue_sequences(port, 1000, 100)
 
+  var half_closed = queue_sequences(port, 50_000, 2)
+  Net.shutdown(half_closed.socket)
+
+  // A sample is slowest when it fits every year.
+  var backed_up = with_curve(port)
+  backed_up.send(List.filled_by(20_000, at => sample_call("{at}", 5000, error: 1_000_000)))
+
   (_, stopped) = tasks.all(
     () => {
+      must_answer_first_samples(edit backed_up)
       must_settle_sequences(edit queued, 1000)
       queued.must_receive(["- shutting_down", "closed"])
+      must_settle_sequences(edit half_closed, 50_000)
+      half_closed.must_receive(["closed"])
     },
     () => exec.stop(server, :term, 40s),
   )
