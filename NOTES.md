@@ -38,6 +38,6 @@
 - Blank lines are ignored, and the last line before a close needs no line ending.
 - A client is disconnected if it stalls for a minute partway through a line, or while its replies
   are backed up. It may send 32 MiB before it reads any.
-- A shutdown gives sequences 30 seconds to finish. A connection that's still busy then is reset, and
-  doesn't get the rest of its replies.
+- A shutdown allows 25 seconds of work. After that no more calls are taken, and each sequence that's
+  yet to be refined is refused. A client whose replies are still backed up at 30 seconds is reset.
 - Each connection is budgeted 64 MiB, which decides how many fit. One that uses 256 MiB is reset.

@@ -74,6 +74,7 @@ A refusal looks like `{"reply":"refused","id":"seed","code":"no_curve","message"
 | `impossible_sequence` | No choice of years from the samples' 99.99% ranges is in the stated order. |
 | `bad_member` | The sequence names a call that was refused, or isn't a sample. |
 | `incomplete_sequence` | The connection is ending, and a sample that the sequence names never came. |
+| `shutting_down` | The server had to stop before it could refine this sequence. |
 | `over_limit` | See the limits below. |
 | `bad_line`, `idle`, `shutting_down`, `server_full` | These have no id, and end the connection. A bad line is one that isn't a JSON object with an id. |
 
@@ -134,5 +135,5 @@ In src/, `curve`, `dating`, `ranges`, `order` and `sequence` are the mathematics
 messages, `batch` has one connection's calls and the rules for answering them, and `group` is a
 sequence that's complete. Only three modules ever wait: `talk` runs a connection, `refiner` works on
 its groups in the background, and `shutdown` watches for SIGTERM. `batch_spec` and `sequence_spec`
-define the terms that the claims use, and model.tests is the plain model. test/run.stet tries the built
-server at its limits.
+define the terms that the claims use, and model.tests is the plain model. The scripts in test/ try
+the built server at its limits.

@@ -45,9 +45,20 @@ fn Slot.collect(edit self) -> Reply? {
   reply
 }
 
-// Refines each group that's assigned, until it's canceled.
+// Refines each group that's assigned, until it's canceled. One that's cut short is refused.
 pub fn work() {
   while Refiner.changed().wait_for_item(() => Refiner.begin()) is :ok(complete) {
-    Refiner.finish(cores.compute(() => complete.refine()) else return)
+    Refiner.finish(cores.compute(() => complete.refine()) else out_of_time(complete))
   }
+}
+
+// Refuses each group that's assigned, until it's canceled.
+pub fn refuse_the_rest() {
+  while Refiner.changed().wait_for_item(() => Refiner.begin()) is :ok(complete) {
+    Refiner.finish(out_of_time(complete))
+  }
+}
+
+fn out_of_time(complete: Group) -> Reply {
+  protocol.refuse(complete.id, :shutting_down, "the server had no time left to refine this")
 }

@@ -5,9 +5,13 @@
 import net { Signal }
 import tasks { Notify }
 
+// The server exits within this time. Work stops sooner, to leave time for the last replies.
+pub const time_to_exit = 30s
+const time_to_work = 25s  // The slowest sequence takes about 20 s.
+
 pub shared port Shutdown = Progress { stage, enter }
 
-pub type Stage = not_begun | begun
+pub type Stage = not_begun | begun | out_of_time
 
 pub type Progress { reached: Stage }
 
@@ -21,5 +25,9 @@ fn Progress.enter(edit self, next: Stage) { @reached = next }
 pub fn watch(changed: Notify) {
   if Signal.wait_for_term() is not :stop { return }
   Shutdown.enter(:begun)
+  changed.wake_all()
+
+  if tasks.sleep(time_to_work) is not :woke { return }
+  Shutdown.enter(:out_of_time)
   changed.wake_all()
 }

@@ -18,7 +18,7 @@ const pause_in_shutdown = 100ms
 pub const options: listener.Options = listener.Options {
   idle_timeout: 1h,  // A laboratory may send each sample as it's measured.
   read_timeout: 60s,
-  shutdown_timeout: 30s,  // The slowest sequence takes about 20 s.
+  shutdown_timeout: shutdown.time_to_exit,
   files_per_connection: 0,
   memory_per_connection: 64 << 20,  // about what the largest sequence needs
   limits: tasks.Limits { cpu: :per_slice(120s), memory: 256 << 20 },
@@ -26,13 +26,14 @@ pub const options: listener.Options = listener.Options {
 
 pub fn handle_connection(edit connection: Connection) {
   with Refiner = refiner.new(), Shutdown = shutdown.new() {
-    tasks.cancel_when(
-      () => serve_batch(edit connection),
-      () => {
-        _ = tasks.all(() => refiner.work(), () => shutdown.watch(Refiner.changed()))
-      },
-    )
+    tasks.cancel_when(() => serve_batch(edit connection), () => answer_groups())
   }
+}
+
+// Refines groups until a shutdown runs out of time, and then refuses them.
+fn answer_groups() {
+  tasks.cancel_when(() => refiner.work(), () => shutdown.watch(Refiner.changed()))
+  refiner.refuse_the_rest()
 }
 
 // However the calls end, a client that can still be reached gets the replies that it's owed.
@@ -70,9 +71,13 @@ fn answer_calls(edit connection: Connection, edit calls: Batch) -> Refusal {
 // doesn't need a line ending.
 fn next_line(edit connection: Connection) -> List<u8>? {
   stage = Shutdown.stage()
-  if stage is :begun {
-    connection.idle_timeout = pause_in_shutdown
-    connection.read_timeout = pause_in_shutdown
+  match stage {
+    :not_begun => {}
+    :begun => {
+      connection.idle_timeout = pause_in_shutdown
+      connection.read_timeout = pause_in_shutdown
+    }
+    :out_of_time => fail EndReason.draining
   }
 
   connection.read_line_or(
