@@ -116,6 +116,16 @@ fn with_probability(call: Str, probability: Str) -> Text {
   call.trim_suffix("}") + `,"probability":` + probability + `}`
 }
 
+test "a sample that's pushed off the curve is flagged, though its range stops short"
+    with scenarios {
+  with_server(() => {
+    // If the curve went on, the range of a would be 1861 to 2005.
+    _ = send("lab", [curve_call, sample_call("a", 1790), sample_call("b", 2060)])
+    expect send("lab", [sequence_call("s", ["a", "b"])])[0]
+      .contains(`"id":"a","off_curve":["old"],"ranges":[{"youngest":1869,"oldest":1997,`)
+  })
+}
+
 // A probability, and the range that it gives an age of 1000 on the straight curve. Each holds the
 // normal distribution's area to half a year beyond its ends, and a year less each way falls short.
 // The third is rounded up to 0.687513, which the second's range just misses.
