@@ -1,4 +1,5 @@
-import ./curve { Point }
+import random
+import ./curve { Point, Year }
 
 test "a group may have 100,000 ranges, and is refused as over the limit with more" {
   // Each sample fits every other year, which makes 1,000 ranges.
@@ -9,4 +10,39 @@ test "a group may have 100,000 ranges, and is refused as over the limit with mor
 
   expect Group { ..group, members: members[..100] }.refine().answer is :sequence(_)
   expect group.refine() == protocol.refuse("s", :over_limit, "a sequence may have 100000 ranges")
+}
+
+// Refines the members on a curve whose ages are its years, from `-reach` to `reach`.
+fn on_straight_curve(reach: Year, members: [Member], wanted: Wanted) -> Answer {
+  straight = Curve([(-reach, F64(-reach), 2.0), (reach, F64(reach), 2.0)])
+  Group { id: "s", curve: Frozen.of(straight), members, wanted }.refine().answer
+}
+
+const probabilities_asked: List<Wanted> = [0.1, 0.683, 0.954]
+
+test "a member that isn't flagged would gain no years from a longer curve" (seed: u32) {
+  var rng = random.new(seed)
+  side = each(-1, 1)
+  var members = List.filled_by(rng.between(2, each(4, 40)), at => Member {
+    id: "{at}",
+    measurement: Measurement {
+      age: F64(side * rng.between(45, 120)),
+      error: F64(rng.between(10, 14)),
+    },
+  })
+
+  // In order, the samples only spread each other out. Otherwise they drag each other along.
+  if each(true, false) { members.sort_by(member => -member.measurement.age) }
+  wanted = probabilities_asked[rng.below(probabilities_asked.size)]
+  :sequence(short) = on_straight_curve(100, members, wanted) else panic("the order is possible")
+  :sequence(long) = on_straight_curve(200, members, 0.999) else panic("the order is possible")
+  for at, date in short.samples {
+    for range in long.samples[at].ranges {
+      expect range.youngest >= -100 or date.off_curve.has(:young)
+      expect range.oldest <= 100 or date.off_curve.has(:old)
+    }
+
+    // Nothing is near the other end.
+    expect not date.off_curve.has(if side > 0 { :young } else { :old })
+  }
 }
