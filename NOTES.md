@@ -5,9 +5,10 @@
   zero. Here it's impossible when no choice of years, one from each sample's 99.99% ranges, is in
   the stated order. An order that's only unlikely is refined like any other.
 - **When does a sample run off the curve?** Here, when its measurement is beyond the curve's value
-  at either end, or less than four standard deviations short of it. It gets a flag, and ranges for
-  the part that's on the curve. If it's more than four beyond every year of the curve, any range
-  would be made up, so it's refused with the code `off_curve`.
+  at either end, or less than four standard deviations short of it, or when a sequence pushes it
+  about that close. It gets a flag, and ranges for the part that's on the curve. If it's more than
+  four beyond every year of the curve, any range would be made up, so it's refused with the code
+  `off_curve`.
 - **May two samples of a sequence share a year?** Here they may, since years are whole and two
   layers can form in one.
 - **Does rule 7 cover a call that arrives after a shutdown has begun?** Here it doesn't. A

@@ -62,6 +62,8 @@ has. Each gets one reply with that id. A sequence's reply can come after those o
 - `off_curve` lists the ends of the curve, `"young"` or `"old"`, beyond which the sample may lie. An
   end is flagged if a range reaches it, or unless the measurement is more than four standard
   deviations short of its age. The ranges then suppose that the sample is on the curve.
+- In a sequence, the old end is also flagged if, given just the samples above, that year is at least
+  1/3,000 as likely as the sample's likeliest. So is the young end, given just those below.
 - A sample can be in several sequences. Each is refined by itself.
 
 A refusal looks like `{"reply":"refused","id":"seed","code":"no_curve","message":"send a curve first"}`.
@@ -119,7 +121,7 @@ Generated batches on two connections at once are compared with the model, reply 
 | They hold at least the probability that their own call asked for, and their stated probabilities add up to at least that. | Rounding the request up to six places, and each range's own share. |
 | Every year in a range is likelier than every year left out, and none is included once the likelier ones suffice. So peaks aren't joined across excluded years. | |
 | A well-formed sample with a new id gets the ranges of its own measurement, without waiting for any other call. It's refused just if there's no curve, or it's over four standard deviations beyond every year. | That it isn't held up while a sequence is being refined. |
-| An end is flagged, for a sample or a member of a sequence, just if a range reaches it or the measurement is beyond it or within four standard deviations. | |
+| An end is flagged, for a sample or a member of a sequence, just if a range reaches it, the measurement is beyond it or within four standard deviations, or the sequence was found to push the sample there. | Finding that push. |
 | A sequence is refined from just the samples that it names, in the stated order, whichever call came first. Each gets its own ranges under its own id, and working in blocks doesn't change them. | |
 | An impossible sequence never gets ranges, and a possible one is never called impossible. | Which sample the message blames. |
 | A well-formed sequence with a new id is otherwise only refused if it repeats a name, names a call that isn't a dated sample, is over a limit, or lacks a sample when the waiting ones are given up. | That they're only given up when the connection ends, and that too many ranges are always refused. |

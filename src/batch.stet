@@ -227,7 +227,7 @@ fn Batch.date_sample(edit self, id: Id, request: SampleRequest) -> SampleDate fa
   @calls[id] = :dated(measurement)
   ranges =
     dating.calibrate(calibration, measurement).likeliest(protocol.wanted(request.probability))
-  SampleDate { off_curve: dating.flags(calibration, measurement, ranges), ranges }
+  SampleDate { off_curve: dating.flags(calibration, measurement, ranges, []), ranges }
 }
 
 fn Batch.add_sequence(edit self, id: Id, request: SequenceRequest) fails Refusal {

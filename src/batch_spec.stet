@@ -44,7 +44,7 @@ spec fn is_answer_to(request: SampleRequest, curve: Frozen<Curve>?, answer: Answ
   answer is :sample(date)
     and date.ranges == dating.calibrate(calibration, measurement).likeliest(wanted)
     and are_well_formed(date.ranges, calibration.youngest, calibration.oldest(), wanted)
-    and dating.are_flags(date.off_curve, calibration, measurement, date.ranges)
+    and dating.are_flags(date.off_curve, calibration, measurement, date.ranges, [])
 }
 
 spec fn was_measured(sent: SpecMap<Id, Content>, id: Id, measurement: Measurement) -> Bool {

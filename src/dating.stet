@@ -9,33 +9,42 @@ pub fn calibrate(calibration: Curve, measurement: Measurement) -> Distribution {
   Distribution.from_logs(calibration.youngest, calibration.log_likelihoods(measurement))
 }
 
-// Returns the ends to flag beside these ranges. The measurement isn't enough to go by, since a
-// sequence can push a sample to an end that it wouldn't have reached alone.
-pub fn flags(calibration: Curve, measurement: Measurement, reported: [Range]) -> List<End> {
+// Returns the ends to flag beside these ranges. `pushed_off` has those beyond which a sequence may
+// push the sample.
+pub fn flags(
+  calibration: Curve,
+  measurement: Measurement,
+  reported: [Range],
+  pushed_off: [End],
+) -> List<End> {
   // A range is never cut short by an end of the curve without a flag.
   claim if covers(reported, calibration.youngest) { result.has(:young) }
   claim if covers(reported, calibration.oldest()) { result.has(:old) }
-  claim are_flags(result, calibration, measurement, reported)
+  claim are_flags(result, calibration, measurement, reported, pushed_off)
 
   run_off = calibration.ends_run_off(measurement)
   End.all.filter(
-    end => run_off.has(end) or reported.any(range => match end {
+    end => run_off.has(end) or pushed_off.has(end) or reported.any(range => match end {
       :young => range.youngest <= calibration.youngest
       :old => range.oldest >= calibration.oldest()
     })
   )
 }
 
-// An end is flagged just if the measurement runs off it, or a range reaches it.
+// An end is flagged just if the measurement runs off it, a sequence pushes the sample off it, or a
+// range reaches it.
 pub spec fn are_flags(
   flagged: [End],
   calibration: Curve,
   measurement: Measurement,
   reported: [Range],
+  pushed_off: [End],
 ) -> Bool {
   every end: End {
     flagged.has(end)
-      == (calibration.may_lie_beyond(end, measurement) or reaches(reported, calibration, end))
+      == (calibration.may_lie_beyond(end, measurement)
+        or pushed_off.has(end)
+        or reaches(reported, calibration, end))
   }
 }
 

@@ -3,7 +3,10 @@ import ./curve { Curve, Measurement }
 import ./dating { are_flags }
 import ./protocol { Answer, Id, RefinedDate, Refusal, Reply, SequenceDates }
 import ./ranges { Wanted, are_well_formed }
-import ./sequence { BadSequence, has_too_many_ranges, is_possible, max_ranges, plain_ranges }
+import ./sequence {
+  BadSequence, Refined, has_too_many_ranges, is_possible, max_ranges, plain_pushed_off,
+  plain_ranges,
+}
 
 pub data Member { id: Id, measurement: Measurement }
 
@@ -34,7 +37,13 @@ spec fn Group.are_dates(self, dates: [RefinedDate]) -> Bool {
     date.id == @members[at].id
       and date.ranges == plain_ranges(@curve.value, @measurements(), at, @wanted)
       and are_well_formed(date.ranges, @curve.youngest, @curve.oldest(), @wanted)
-      and are_flags(date.off_curve, @curve.value, @members[at].measurement, date.ranges)
+      and are_flags(
+        date.off_curve,
+        @curve.value,
+        @members[at].measurement,
+        date.ranges,
+        plain_pushed_off(@curve.value, @measurements(), at),
+      )
   }
 }
 
@@ -47,10 +56,11 @@ fn Group.measurements(self) -> List<Measurement> {
 
 fn Group.dates(self) -> SequenceDates {
   refined = sequence.refine(@curve.value, @measurements(), @wanted)
-  samples = List.filled_by(@members.size, at => RefinedDate {
-    id: @members[at].id,
-    off_curve: dating.flags(@curve.value, @members[at].measurement, refined[at]),
-    ranges: refined[at],
+  samples = List.filled_by(@members.size, at => {
+    Member { id, measurement } = @members[at]
+    Refined { ranges, pushed_off } = refined[at]
+    off_curve = dating.flags(@curve.value, measurement, ranges, pushed_off)
+    RefinedDate { id, off_curve, ranges }
   })
 
   SequenceDates { samples }

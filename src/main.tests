@@ -355,7 +355,7 @@ fn Heard.expect_answers(self, call: DrawnCall, firsts: Map<Text, DrawnCall>, cur
     :sample(sample) => {
       expect @reply == "sample"
       model.expect_likeliest(@ranges, model.alone(curve, sample), wanted)
-      expect @off_curve == model.flags(curve, sample, @ranges)
+      expect @off_curve == model.flags(curve, sample, @ranges, [])
     }
     :sequence(names) => {
       arrived = names.filter_map(name => firsts.get(name)?.ask)
@@ -376,7 +376,8 @@ fn Heard.expect_answers(self, call: DrawnCall, firsts: Map<Text, DrawnCall>, cur
         for at, probabilities in model.in_sequence(curve, dated) {
           member = @samples[at]
           model.expect_likeliest(member.ranges, probabilities, wanted)
-          expect member.off_curve == model.flags(curve, dated[at], member.ranges)
+          pushed = model.pushed_off(curve, dated, at)
+          expect member.off_curve == model.flags(curve, dated[at], member.ranges, pushed)
         }
       }
     }

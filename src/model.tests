@@ -60,14 +60,28 @@ pub fn misses(curve: [Dated], sample: Dated) -> Bool {
   curve.all(year => is_well_older(sample, year)) or curve.all(year => is_well_older(year, sample))
 }
 
-pub fn flags(curve: [Dated], sample: Dated, ranges: [Range]) -> List<Text> {
+// The ends beyond which a sequence may push the sample at `at`.
+pub fn pushed_off(curve: [Dated], samples: [Dated], at: Int) -> List<Text> {
+  with_below = in_sequence(curve, samples[..=at])[at]
+  with_above = in_sequence(curve, samples[at..])[0]
+  var ends = List<Text>()
+  if with_below.all(other => other <= 3000 * with_below[0]) { ends.push("young") }
+  if with_above.all(other => other <= 3000 * with_above[curve.size - 1]) { ends.push("old") }
+  ends
+}
+
+pub fn flags(curve: [Dated], sample: Dated, ranges: [Range], pushed: [Text]) -> List<Text> {
   last = curve.size - 1
   var ends = List<Text>()
-  if not is_well_older(sample, curve[0]) or ranges.any(range => range.youngest == 0) {
+  if pushed.has("young")
+      or not is_well_older(sample, curve[0])
+      or ranges.any(range => range.youngest == 0) {
     ends.push("young")
   }
 
-  if not is_well_older(curve[last], sample) or ranges.any(range => range.oldest == last) {
+  if pushed.has("old")
+      or not is_well_older(curve[last], sample)
+      or ranges.any(range => range.oldest == last) {
     ends.push("old")
   }
 

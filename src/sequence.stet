@@ -8,7 +8,7 @@
 // another far into its own tail, where plain probabilities would underflow.
 part sequence_spec
 
-import ./curve { Curve, Measurement }
+import ./curve { Curve, End, Measurement }
 import ./dating
 import ./order
 import ./ranges { Distribution, Range, Wanted, are_well_formed, covers }
@@ -19,6 +19,9 @@ pub const max_ranges = 100_000
 // A sequence is possible if it can be put in order within its samples' ranges at this probability.
 const plausible: Wanted = 0.9999
 
+// A year that's this much less likely than the likeliest is about four standard deviations from it.
+const negligible_odds = 3000.0
+
 // The sweep up keeps its state only once in this many samples, and the sweep down works out the
 // rest again, a block at a time. Keeping it all would take 800 MB for the largest sequence.
 const block_size = 32
@@ -26,8 +29,11 @@ const block_size = 32
 // The sample at `position` is too old to lie above those before it.
 pub type BadSequence = impossible(position: Int) | too_many_ranges
 
-// Takes the samples deepest first, and returns each one's ranges in the same order.
-pub fn refine(calibration: Curve, samples: [Measurement], wanted: Wanted) -> List<List<Range>>
+// A sample's ranges, and the ends of the curve beyond which its neighbors may push it.
+pub data Refined { ranges: List<Range>, pushed_off: List<End> }
+
+// Takes the samples deepest first, and returns them refined in the same order.
+pub fn refine(calibration: Curve, samples: [Measurement], wanted: Wanted) -> List<Refined>
     fails BadSequence {
   // An impossible sequence is refused, and a possible one isn't unless it has too many ranges.
   claim if succeeds { is_possible(calibration, samples) }
@@ -39,9 +45,10 @@ pub fn refine(calibration: Curve, samples: [Measurement], wanted: Wanted) -> Lis
 
   // Each sample gets its own ranges, as if there were no blocks.
   claim if succeeds {
-    result.size == samples.size and every at, likeliest in result {
-      likeliest == plain_ranges(calibration, samples, at, wanted)
-        and are_well_formed(likeliest, calibration.youngest, calibration.oldest(), wanted)
+    result.size == samples.size and every at, refined in result {
+      refined.ranges == plain_ranges(calibration, samples, at, wanted)
+        and are_well_formed(refined.ranges, calibration.youngest, calibration.oldest(), wanted)
+        and refined.pushed_off == plain_pushed_off(calibration, samples, at)
     }
   }
 
@@ -81,14 +88,14 @@ fn count_ranges(edit count: Int, added: [Range]) {
 }
 
 // The sweep down.
-fn refined_ranges(calibration: Curve, samples: [Measurement], wanted: Wanted) -> List<List<Range>>
+fn refined_ranges(calibration: Curve, samples: [Measurement], wanted: Wanted) -> List<Refined>
     fails BadSequence {
   claim if succeeds { are_refined_from(0, result, calibration, samples, wanted) }
   claim if fails {
     fails :too_many_ranges and refined_count_from(0, calibration, samples, wanted) > 100_000
   }
 
-  var refined = List.filled(samples.size, List<Range>()), range_count = 0
+  var refined = List.filled(samples.size, Refined { ranges: [], pushed_off: [] }), range_count = 0
   var above = unconstrained(calibration)
   for block, below_block in reverse below_blocks(calibration, samples) {
     spec done = min(block * block_size, samples.size)
@@ -116,10 +123,16 @@ fn refined_ranges(calibration: Curve, samples: [Measurement], wanted: Wanted) ->
       invariant are_refined_from(at, refined, calibration, samples, wanted)
       invariant range_count == refined_count_from(at, calibration, samples, wanted)
 
-      with_above = product(above, likelihoods_of(calibration, samples[at]))
-      refined[at] = ranges_from(calibration, product(below[at - start], with_above), wanted)
+      likelihoods = likelihoods_of(calibration, samples[at])
+      with_below = product(below[at - start], likelihoods)
+      with_above = product(above, likelihoods)
+      refined[at] = Refined {
+        ranges: ranges_from(calibration, product(below[at - start], with_above), wanted),
+        pushed_off: ends_pushed_off(with_below, with_above),
+      }
+
       proof later_counts_are_part(at, calibration, samples, wanted)
-      count_ranges(edit range_count, refined[at])
+      count_ranges(edit range_count, refined[at].ranges)
       above = sums_from_youngest(with_above)
     }
   }
@@ -157,6 +170,21 @@ fn ranges_from(calibration: Curve, logs: [F64], wanted: Wanted) -> List<Range> {
   }
 
   Distribution.from_logs(calibration.youngest, logs).likeliest(wanted)
+}
+
+// Takes a sample's years given just the samples below it, and given just those above. Only those
+// above can push it toward the old end. Those below are left out there, since being confined to the
+// curve they'd hold it back from that end, and likewise at the young one.
+fn ends_pushed_off(with_below: [F64], with_above: [F64]) -> List<End> {
+  End.all.filter(end => match end {
+    :young => not is_negligible(with_below, 0)
+    :old => not is_negligible(with_above, with_above.size - 1)
+  })
+}
+
+fn is_negligible(logs: [F64], at: Int) -> Bool {
+  far_likelier = logs[at] + negligible_odds.ln()
+  logs.any(log => log > far_likelier)
 }
 
 // The sample's best year gets 0. On a steep curve even that year's logarithm can be so large that

@@ -10,31 +10,37 @@ fn years_of(likeliest: [Range]) -> List<(Int, Int)> {
   likeliest.map(range => (range.youngest, range.oldest))
 }
 
+fn ranges_of(calibration: Curve, samples: [Measurement], wanted: Wanted) -> List<List<Range>> {
+  refine(calibration, samples, wanted).map(refined => refined.ranges)
+}
+
 test "neighbors pick one of a sample's three peaks" {
   wiggle = Curve([(0, 0.0, 0.0), (300, 300.0, 0.0), (500, 100.0, 0.0), (900, 500.0, 0.0)])
   expect dating.calibrate(wiggle, aged(200.0)).likeliest(0.954).size == 3
 
   // An age of 300 is at 300 or 700, and one of 100 is at 100 or 500.
-  refined = refine(wiggle, [aged(100.0), aged(200.0), aged(300.0)], 0.954)
+  refined = ranges_of(wiggle, [aged(100.0), aged(200.0), aged(300.0)], 0.954)
   expect refined.map(years_of) == [[(480, 520)], [(380, 420)], [(280, 320)]]
 }
 
 test "a sequence of one changes nothing" {
   alone = dating.calibrate(straight_curve(), aged(123.4)).likeliest(0.683)
-  expect refine(straight_curve(), [aged(123.4)], 0.683) == [alone]
+  expect ranges_of(straight_curve(), [aged(123.4)], 0.683) == [alone]
 }
 
 test "a reversal is refused once the 99.99% ranges, of 39 years each way, no longer meet" {
-  expect refine(straight_curve(), [aged(300.0), aged(100.0), aged(178.0)], 0.954).size == 3
-  expect refine(straight_curve(), [aged(300.0), aged(100.0), aged(179.0)], 0.954) fails :impossible(
-    2
-  )
+  expect ranges_of(straight_curve(), [aged(300.0), aged(100.0), aged(178.0)], 0.954).size == 3
+  expect ranges_of(
+    straight_curve(),
+    [aged(300.0), aged(100.0), aged(179.0)],
+    0.954,
+  ) fails :impossible(2)
 }
 
 test "a long sequence under strain doesn't underflow" {
   // Each sample is pushed 3.5 standard deviations, so the whole has a likelihood of about e^-1225.
   samples = List.filled(100, aged(165.0)) + List.filled(100, aged(235.0))
-  refined = refine(straight_curve(), samples, 0.954)
+  refined = ranges_of(straight_curve(), samples, 0.954)
   expect years_of(refined[99]) == [(199, 201)]
 
   // The sequence is its own mirror image, though its blocks aren't.
@@ -49,17 +55,17 @@ test "a sample that fits no year well doesn't blur its neighbors" {
   leap = Curve([(0, 0.0, 0.0), (400, 400.0, 0.0), (401, 600_000.0, 0.0)])
   in_leap = Measurement { age: 400_000.0, error: 0.001 }
   alone = dating.calibrate(leap, aged(200.0)).likeliest(0.954)
-  expect refine(leap, [in_leap, aged(200.0)], 0.954)[1] == alone
+  expect ranges_of(leap, [in_leap, aged(200.0)], 0.954)[1] == alone
 
   // The same goes for a sample above it.
   drop = Curve([(-1, -600_000.0, 0.0), (0, 0.0, 0.0), (400, 400.0, 0.0)])
   in_drop = Measurement { age: -400_000.0, error: 0.001 }
-  expect refine(drop, [aged(200.0), in_drop], 0.954)[0] == alone
+  expect ranges_of(drop, [aged(200.0), in_drop], 0.954)[0] == alone
 }
 
 test "a sequence with too many ranges is refused" {
   zigzag = Curve(List<Point>.filled_by(2000, year => (year, F64(year % 2 * 1000), 0.0)))
-  expect refine(zigzag, List.filled(101, aged(0.0)), 0.954) fails :too_many_ranges
+  expect ranges_of(zigzag, List.filled(101, aged(0.0)), 0.954) fails :too_many_ranges
 }
 
 type DrawnAge = Int where 0 <= it <= 40
@@ -109,7 +115,7 @@ test "three samples match a sum over every ordered choice of years" (
 fn refine_dated(curve: [Dated], samples: [Dated], wanted: Wanted) -> List<List<Range>> {
   points = List<Point>.filled_by(curve.size, year => (year, F64(curve[year].0), F64(curve[year].1)))
   measurements = samples.map(((age, error)) => Measurement { age: F64(age), error: F64(error) })
-  refine(Curve(points), measurements, wanted)
+  ranges_of(Curve(points), measurements, wanted)
 }
 
 const probabilities_asked: List<Wanted> = [0.1, 0.683, 0.954, 0.9999]

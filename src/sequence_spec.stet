@@ -26,6 +26,15 @@ pub spec fn plain_ranges(
   ranges_from(calibration, plain_logs(calibration, samples, at), wanted)
 }
 
+pub spec fn plain_pushed_off(calibration: Curve, samples: [Measurement], at: Int) -> List<End> {
+  sample = samples.get(at) else return []
+  likelihoods = likelihoods_of(calibration, sample)
+  ends_pushed_off(
+    product(below_sample(calibration, samples, at), likelihoods),
+    product(above_sample(calibration, samples, at), likelihoods),
+  )
+}
+
 spec fn plain_logs(calibration: Curve, samples: [Measurement], at: Int) -> List<F64> {
   claim result.size == calibration.year_count()
 
@@ -52,14 +61,15 @@ spec fn above_sample(calibration: Curve, samples: [Measurement], at: Int) -> Lis
 
 spec fn are_refined_from(
   start: Int,
-  refined: [List<Range>],
+  refined: [Refined],
   calibration: Curve,
   samples: [Measurement],
   wanted: Wanted,
 ) -> Bool {
   refined.size == samples.size and every at in max(start, 0)..samples.size {
-    refined[at] == plain_ranges(calibration, samples, at, wanted)
-      and are_well_formed(refined[at], calibration.youngest, calibration.oldest(), wanted)
+    refined[at].ranges == plain_ranges(calibration, samples, at, wanted)
+      and are_well_formed(refined[at].ranges, calibration.youngest, calibration.oldest(), wanted)
+      and refined[at].pushed_off == plain_pushed_off(calibration, samples, at)
   }
 }
 
