@@ -23,7 +23,8 @@ pub spec fn plain_ranges(
   at: Int,
   wanted: Wanted,
 ) -> List<Range> {
-  ranges_from(calibration, plain_logs(calibration, samples, at), wanted)
+  logs = plain_logs(calibration, samples, at)
+  Distribution.from_logs(calibration.youngest, logs).likeliest(wanted)
 }
 
 pub spec fn plain_pushed_off(calibration: Curve, samples: [Measurement], at: Int) -> List<End> {
