@@ -19,6 +19,11 @@ test "a misspelled field isn't ignored" {
   expect flaw_in(`"call":"sample","age":1,"error":1,"probabilty":0.99`).contains("probabilty")
 }
 
+test "an id with half a surrogate pair isn't taken for a different id" {
+  line = `{"id":"caf\udce9","call":"sample","age":1,"error":1}`
+  expect parse_call(line) fails Refusal { code: :bad_line, .. }
+}
+
 test "a probability is rounded up, but only if it has too many digits" {
   expect wanted(0.954) == 0.954
   expect wanted(0.1) == 0.1
