@@ -63,7 +63,10 @@ data ReplyLine is Json { id: Id?, answer: Flat<Answer> }
 // Fails if the line isn't a JSON object with an id.
 pub fn parse_call(line: [u8]) -> Call fails Refusal {
   call = json.decode_strict<CallLine>(line) catch flaw {
-    named = json.decode<IdOnly>(line) catch e { fail Refusal { code: :bad_line, message: "{e}" } }
+    named = json.decode_strict<IdOnly>(line, ignores_unknown_names: true) catch e {
+      fail Refusal { code: :bad_line, message: "{e}" }
+    }
+
     return Call { id: named.id, content: :malformed("{flaw}") }
   }
 

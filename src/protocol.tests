@@ -24,6 +24,17 @@ test "an id with half a surrogate pair isn't taken for a different id" {
   expect parse_call(line) fails Refusal { code: :bad_line, .. }
 }
 
+test "a call with a good id is answered, however odd its other fields are" {
+  fields = each(
+    `"x":"\udce9"`,
+    `"\udce9":1`,
+    `"age":1,"age":2`,
+    `"x":` + "[".repeat(1000) + "]".repeat(1000),
+  )
+  call = parse_call(`{"id":"\ud83e\uddb4\ufffd","call":"sample",` + fields + `}`)
+  expect call.id == "\u{1f9b4}\u{fffd}" and call.content is :malformed(_)
+}
+
 test "a probability is rounded up, but only if it has too many digits" {
   expect wanted(0.954) == 0.954
   expect wanted(0.1) == 0.1
