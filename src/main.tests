@@ -276,6 +276,18 @@ test "a sequence waits through an hour of silence, and is then refused" with sce
   })
 }
 
+test "every waiting sequence is refused when a client falls silent" with scenarios {
+  with_server(() => {
+    _ = send("lab", [curve_call, sequence_call("s", ["a"]), sequence_call("t", ["a"])])
+    _ = write_bytes("lab", each("", `{"id":"a",`).bytes, 1s)
+    wait(61m)
+    replies = send("lab", [])
+    expect replies[..2]
+      == ["s", "t"].map(id => refusal(id, "incomplete_sequence", "never received a"))
+    expect replies[2].contains(`"code":"idle"`) and replies[3..] == ["closed"]
+  })
+}
+
 test "a client that stalls partway through a line is dropped after a minute" with scenarios {
   with_server(() => {
     _ = send("lab", [curve_call, sequence_call("s", ["a"])])
