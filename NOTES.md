@@ -3,7 +3,12 @@
 ## Open questions
 - **When is a sequence impossible?** With normal errors, no order has a probability of exactly
   zero. Here it's impossible when no choice of years, one from each sample's 99.99% ranges, is in
-  the stated order. An order that's only unlikely is refined like any other.
+  the stated order. An order that's only unlikely is refined like any other, with no warning. The
+  99.99% is the same for any number of samples, so 1,000 that truly share a year are refused about
+  one time in 60, by the scatter of their measurements alone.
+- **Is a sequence impossible if it could only be in order beyond the curve?** Here it is, even if
+  its samples were flagged, since no range on the curve would be right. It could have the code
+  `off_curve` instead.
 - **When does a sample run off the curve?** Here, when its measurement is beyond the curve's value
   at either end, or less than four standard deviations short of it, or when a sequence pushes it
   about that close. It gets a flag, and ranges for the part that's on the curve. If it's more than
@@ -42,3 +47,5 @@
 - A shutdown allows 25 seconds of work. After that no more calls are taken, and each sequence that's
   yet to be refined is refused. A client whose replies are still backed up at 30 seconds is reset.
 - Each connection is budgeted 64 MiB, which decides how many fit. One that uses 256 MiB is reset.
+- A full server may end a connection that's silent from the start or slow partway through a line. It
+  sends none of the replies that it still owes.

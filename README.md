@@ -56,8 +56,9 @@ has. Each gets one reply with that id. A sequence's reply can come after those o
 | `sample` | `age` and `error` are in radiocarbon years. `probability` is optional. |
 | `sequence` | `deepest_first` has the ids of sample calls, whether or not they've been sent. `probability` is optional. |
 
-- Calendar years are whole numbers in cal BP, so a larger one is older. A range includes both ends,
-  and ranges are listed youngest first. An error is one standard deviation.
+- Calendar years are in cal BP, so a larger one is older. They're whole numbers, written as `100` and
+  not `100.0`. A range includes both ends, and ranges are listed youngest first. An error is one
+  standard deviation.
 - `probability` is above 0 and at most 1, and is 0.954 by default. It's rounded up to six places.
 - `off_curve` lists the ends of the curve, `"young"` or `"old"`, beyond which the sample may lie. An
   end is flagged if a range reaches it, or unless the measurement is more than four standard
@@ -70,15 +71,15 @@ A refusal looks like `{"reply":"refused","id":"seed","code":"no_curve","message"
 
 | `code` | Why |
 |-|-|
-| `bad_call`, `bad_curve` | A field is missing, unknown or out of range, or a year or a name is repeated. |
+| `bad_call`, `bad_curve` | A field is missing, unknown or out of range, a year or a name is repeated, or a curve or a sequence is too long. |
 | `duplicate_id`, `second_curve`, `no_curve` | As they say. |
 | `off_curve` | The measurement is more than four standard deviations beyond every year of the curve. |
 | `impossible_sequence` | No choice of years from the samples' 99.99% ranges is in the stated order. |
 | `bad_member` | The sequence names a call that was refused, or isn't a sample. |
 | `incomplete_sequence` | The connection is ending, and a sample that the sequence names never came. |
 | `shutting_down` | The server had to stop before it could refine this sequence. |
-| `over_limit` | See the limits below. |
-| `bad_line`, `idle`, `shutting_down`, `server_full` | These have no id, and end the connection. A bad line is one that isn't a JSON object with an id. |
+| `over_limit` | A sequence has too many ranges, or the connection's sequences name too many samples. For a line that's too long or a call too many, it has no id and ends the connection. |
+| `bad_line`, `idle`, `shutting_down`, `server_full` | These have no id, and end the connection. A bad line is one that isn't a JSON object with a valid id. |
 
 A client may close its sending side when it's done, and read the rest of its replies.
 
@@ -112,7 +113,8 @@ answers, and against a plain model for sequences of up to 98 samples. The model 
 against a sum over every ordered choice of years.
 
 **The connection** reads and writes JSON, passes groups to a helper thread and sends the replies.
-Generated batches on two connections at once are compared with the model, reply by reply.
+Generated batches on two connections at once are compared with the model, reply by reply. Others are
+interrupted by a shutdown, and have to get a reply to each call that was taken.
 
 | Proved | Only tested |
 |-|-|
@@ -123,7 +125,7 @@ Generated batches on two connections at once are compared with the model, reply 
 | A well-formed sample with a new id gets the ranges of its own measurement, without waiting for any other call. It's refused just if there's no curve, or it's over four standard deviations beyond every year. | That it isn't held up while a sequence is being refined. |
 | An end is flagged, for a sample or a member of a sequence, just if a range reaches it, the measurement is beyond it or within four standard deviations, or the sequence was found to push the sample there. | Finding that push. |
 | A sequence is refined from just the samples that it names, in the stated order, whichever call came first. Each gets its own ranges under its own id, and working in blocks doesn't change them. | |
-| An impossible sequence never gets ranges, and a possible one is never called impossible. | Which sample the message blames. |
+| A sequence only gets ranges if its order fits its samples' 99.99% ranges on the curve, and is only called impossible if it doesn't. | Which sample the message blames. |
 | A well-formed sequence with a new id is otherwise only refused if it repeats a name, names a call that isn't a dated sample, is over a limit, or lacks a sample when the waiting ones are given up. | That they're only given up when the connection ends, and that too many ranges are always refused. |
 | A sequence stops waiting as soon as all of its samples are dated, or it names a call that arrived and wasn't. | That groups are then refined, in order. |
 | Each call within the connection's limit adds exactly one reply, made or owed, and that has its id. A repeated id changes nothing else. | That each reply is delivered, once. |
