@@ -4,8 +4,8 @@ import ./dating { are_flags }
 import ./protocol { Answer, Id, RefinedDate, Refusal, Reply, SequenceDates }
 import ./ranges { Wanted, are_well_formed }
 import ./sequence {
-  BadSequence, Refined, has_too_many_ranges, is_possible, max_ranges, plain_pushed_off,
-  plain_ranges,
+  BadSequence, Refined, has_too_many_ranges, is_possible, max_ranges, plain_agreement,
+  plain_pushed_off, plain_ranges,
 }
 
 pub data Member { id: Id, measurement: Measurement }
@@ -31,12 +31,14 @@ pub fn Group.refine(self) -> Reply {
   Reply { id: @id, answer }
 }
 
-// Whether each member, in order, has its own ranges at the group's probability, and their flags.
+// Whether each member, in order, has its own ranges at the group's probability, their flags and its
+// own agreement.
 spec fn Group.are_dates(self, dates: [RefinedDate]) -> Bool {
   dates.size == @members.size and every at, date in dates {
     date.id == @members[at].id
       and date.ranges == plain_ranges(@curve.value, @measurements(), at, @wanted)
       and are_well_formed(date.ranges, @curve.youngest, @curve.oldest(), @wanted)
+      and date.agreement == plain_agreement(@curve.value, @measurements(), at)
       and are_flags(
         date.off_curve,
         @curve.value,
@@ -58,9 +60,9 @@ fn Group.dates(self) -> SequenceDates {
   refined = sequence.refine(@curve.value, @measurements(), @wanted)
   samples = List.filled_by(@members.size, at => {
     Member { id, measurement } = @members[at]
-    Refined { ranges, pushed_off } = refined[at]
+    Refined { ranges, agreement, pushed_off } = refined[at]
     off_curve = dating.flags(@curve.value, measurement, ranges, pushed_off)
-    RefinedDate { id, off_curve, ranges }
+    RefinedDate { id, off_curve, ranges, agreement }
   })
 
   SequenceDates { samples }

@@ -46,3 +46,16 @@ test "a member that isn't flagged would gain no years from a longer curve" (seed
     expect not date.off_curve.has(if side > 0 { :young } else { :old })
   }
 }
+
+test "samples that are out of order get a low agreement, and are still refined" {
+  straight = Curve([(0, 0.0, 10.0), (2000, 2000.0, 10.0)])
+  members = [(1100.0, 30.0), (1190.0, 25.0), (1010.0, 30.0)].map(((age, error)) => {
+    Member { id: "{age}", measurement: Measurement { age, error } }
+  })
+
+  group = Group { id: "s", curve: Frozen.of(straight), members, wanted: 0.954 }
+  :sequence(dates) = group.refine().answer else panic("the order is possible")
+  expect dates.samples.map(date => date.agreement) == [33.8, 49.2, 100.0]
+  expect dates.samples.flat_map(date => date.ranges.map(range => (range.youngest, range.oldest)))
+    == [(1117, 1204), (1104, 1188), (947, 1073)]
+}

@@ -4,7 +4,7 @@ import random
 import tasks
 import server/scenarios { checkpoint, send_sigterm, wait, write_bytes }
 import ./model { Dated }
-import ./ranges { Range }
+import ./ranges { Agreement, Range }
 
 // On this curve, a radiocarbon age is its calendar year.
 const curve_call = `{"id":"c","call":"curve","points":[[0,0,0],[2000,2000,0]]}`
@@ -95,9 +95,9 @@ test "a sequence is answered when its last sample arrives, and keeps their flags
     expect send("lab", [sample_call("a", 1000)])[1..] == [
       `{"reply":"sequence","id":"s","samples":[`
         + `{"id":"a","off_curve":[],`
-        + `"ranges":[{"youngest":900,"oldest":1100,"probability":0.955572}]},`
+        + `"ranges":[{"youngest":900,"oldest":1100,"probability":0.955572}],"agreement":100.0},`
         + `{"id":"b","off_curve":["young"],`
-        + `"ranges":[{"youngest":0,"oldest":122,"probability":0.955896}]}]}`,
+        + `"ranges":[{"youngest":0,"oldest":122,"probability":0.955896}],"agreement":100.0}]}`,
     ]
     expect send("lab", [sequence_call("t", ["b", "a"])])
       == [refusal("t", "impossible_sequence", "a is too old to lie above the samples before it")]
@@ -162,7 +162,7 @@ test "a sequence is answered at its own probability, and not at its sample's" wi
         + `","samples":[`
         + `{"id":"a","off_curve":[],"ranges":`
         + ranges
-        + `}]}`
+        + `,"agreement":100.0}]}`
     })
   })
 }
@@ -355,6 +355,7 @@ data Heard is Json {
   code: Text = "",
   off_curve: List<Text> = [],
   ranges: List<Range> = [],
+  agreement: Agreement = -1,
   samples: List<Heard> = [],
 }
 
@@ -388,6 +389,7 @@ fn Heard.expect_answers(self, call: DrawnCall, firsts: Map<Text, DrawnCall>, cur
         for at, probabilities in model.in_sequence(curve, dated) {
           member = @samples[at]
           model.expect_likeliest(member.ranges, probabilities, wanted)
+          model.expect_agreement(member.agreement, model.alone(curve, dated[at]), probabilities)
           pushed = model.pushed_off(curve, dated, at)
           expect member.off_curve == model.flags(curve, dated[at], member.ranges, pushed)
         }

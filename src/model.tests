@@ -1,6 +1,6 @@
 // A slow, plain version of the mathematics, for other tests to compare with. It's written from
 // README.md, and shares no code with the server: it has no logarithms, weights or blocks.
-import ./ranges { Range }
+import ./ranges { Agreement, Range }
 
 // A radiocarbon age and its error, of a sample or of one year of a curve.
 pub type Dated = (Int, Int)
@@ -30,6 +30,12 @@ pub fn in_sequence(curve: [Dated], samples: [Dated]) -> List<List<F64>> {
   }
 
   List.filled_by(samples.size, at => times(own[at], times(below[at], above[at])))
+}
+
+// Checks that the agreement is the nearest tenth to the exact one.
+pub fn expect_agreement(reported: Agreement, own: [F64], refined: [F64]) {
+  overlap = List.filled_by(own.size, year => own[year] * refined[year]).sum()
+  expect (F64(reported) - 100 * overlap / own.sum(share => share * share)).abs() < 0.050001
 }
 
 fn times(left: [F64], right: [F64]) -> List<F64> {

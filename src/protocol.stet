@@ -2,7 +2,7 @@
 import format { Flat }
 import json { Json }
 import ./curve { Age, End, Point, SampleError }
-import ./ranges { Probability, Range, Wanted }
+import ./ranges { Agreement, Probability, Range, Wanted }
 
 // The name that a client gives a call.
 pub type Id = Text where 1 <= it.size <= 100, "must be 1 to 100 bytes"
@@ -28,7 +28,7 @@ pub Answer is Json { tag = :member("reply") }
 pub data CurveSpan { youngest: Int, oldest: Int }
 pub data SampleDate { off_curve: List<End>, ranges: List<Range> }
 pub data SequenceDates { samples: List<RefinedDate> }
-pub data RefinedDate { id: Id, off_curve: List<End>, ranges: List<Range> }
+pub data RefinedDate { id: Id, off_curve: List<End>, ranges: List<Range>, agreement: Agreement }
 
 // The code is for programs, and the message is for people.
 pub data Refusal { code: Code, message: Text }

@@ -5,6 +5,9 @@ import ./curve { Year, max_span }
 pub type Probability = Decimal(6)
 pub type Wanted = Probability where 0 < it <= 1
 
+// A percentage, which may be over 100.
+pub type Agreement = Decimal(1)
+
 const peak_weight = 1 << 40
 type Weight = Int where 0 <= it <= peak_weight
 
@@ -86,6 +89,24 @@ pub fn Distribution.likeliest(self, wanted: Wanted) -> List<Range> {
   prove ranges.sum(range => range.probability.units) == held.units
   prove run_weights.sum() <= total
   ranges
+}
+
+// Compares a sample's own probabilities with its refined ones. It's 100 if they're the same.
+pub fn agreement(own: Distribution, refined: Distribution) -> Agreement {
+  Agreement.from_float(100 * overlap(own, refined) / overlap(own, own), :half_up)
+    else panic("a distribution overlaps itself")
+}
+
+// Returns the sum over the years of one probability times the other.
+fn overlap(left: Distribution, right: Distribution) -> F64 {
+  start = max(left.youngest, right.youngest)
+  end = min(left.youngest + left.weights.size, right.youngest + right.weights.size)
+  var total = 0.0
+  for year in start..end {
+    total += F64(left.weights[year - left.youngest]) * F64(right.weights[year - right.youngest])
+  }
+
+  total / F64(left.weights.sum()) / F64(right.weights.sum())
 }
 
 // Whether all of its years are from `youngest` to `oldest`.

@@ -51,3 +51,11 @@ test "a year is included just if the likelier ones fall short" (
     expect ranges.count(range => range.youngest <= year <= range.oldest) == expected
   }
 }
+
+test "an agreement is 100 for no change, more for likelier years, and 0 for none in common" {
+  own = Distribution { youngest: 100, weights: [1, 2, 1] }
+  expect agreement(own, Distribution { youngest: 99, weights: [0, 5, 10, 5] }) == 100
+  expect agreement(own, Distribution { youngest: 101, weights: [7] }) == 133.3
+  expect agreement(own, Distribution { youngest: 102, weights: [7] }) == 66.7
+  expect agreement(own, Distribution { youngest: each(50, 99, 103), weights: [7] }) == 0
+}

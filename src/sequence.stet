@@ -11,7 +11,7 @@ part sequence_spec
 import ./curve { Curve, End, Measurement }
 import ./dating
 import ./order
-import ./ranges { Distribution, Range, Wanted, are_well_formed, covers }
+import ./ranges { Agreement, Distribution, Range, Wanted, are_well_formed, covers }
 
 // A real sample has a few ranges, but a curve that zigzags each year gives it tens of thousands.
 pub const max_ranges = 100_000
@@ -29,8 +29,9 @@ const block_size = 32
 // The sample at `position` is too old to lie above those before it.
 pub type BadSequence = impossible(position: Int) | too_many_ranges
 
-// A sample's ranges, and the ends of the curve beyond which its neighbors may push it.
-pub data Refined { ranges: List<Range>, pushed_off: List<End> }
+// A sample's ranges, its agreement, and the ends of the curve beyond which its neighbors may push
+// it.
+pub data Refined { ranges: List<Range>, agreement: Agreement, pushed_off: List<End> }
 
 // Takes the samples deepest first, and returns them refined in the same order.
 pub fn refine(calibration: Curve, samples: [Measurement], wanted: Wanted) -> List<Refined>
@@ -48,6 +49,7 @@ pub fn refine(calibration: Curve, samples: [Measurement], wanted: Wanted) -> Lis
     result.size == samples.size and every at, refined in result {
       refined.ranges == plain_ranges(calibration, samples, at, wanted)
         and are_well_formed(refined.ranges, calibration.youngest, calibration.oldest(), wanted)
+        and refined.agreement == plain_agreement(calibration, samples, at)
         and refined.pushed_off == plain_pushed_off(calibration, samples, at)
     }
   }
@@ -95,8 +97,8 @@ fn refined_ranges(calibration: Curve, samples: [Measurement], wanted: Wanted) ->
     fails :too_many_ranges and refined_count_from(0, calibration, samples, wanted) > 100_000
   }
 
-  var refined = List.filled(samples.size, Refined { ranges: [], pushed_off: [] }), range_count = 0
-  var above = unconstrained(calibration)
+  var refined = List.filled(samples.size, Refined { ranges: [], agreement: 0, pushed_off: [] })
+  var above = unconstrained(calibration), range_count = 0
   for block, below_block in reverse below_blocks(calibration, samples) {
     spec done = min(block * block_size, samples.size)
 
@@ -126,8 +128,13 @@ fn refined_ranges(calibration: Curve, samples: [Measurement], wanted: Wanted) ->
       likelihoods = likelihoods_of(calibration, samples[at])
       with_below = product(below[at - start], likelihoods)
       with_above = product(above, likelihoods)
+      years = Distribution.from_logs(calibration.youngest, product(below[at - start], with_above))
       refined[at] = Refined {
-        ranges: ranges_from(calibration, product(below[at - start], with_above), wanted),
+        ranges: years.likeliest(wanted),
+        agreement: ranges.agreement(
+          Distribution.from_logs(calibration.youngest, likelihoods),
+          years,
+        ),
         pushed_off: ends_pushed_off(with_below, with_above),
       }
 
@@ -163,14 +170,6 @@ fn below_blocks(calibration: Curve, samples: [Measurement]) -> List<List<F64>> {
 }
 
 fn unconstrained(calibration: Curve) -> List<F64> { List.filled(calibration.year_count(), 0.0) }
-
-fn ranges_from(calibration: Curve, logs: [F64], wanted: Wanted) -> List<Range> {
-  claim if logs.size == calibration.year_count() {
-    are_well_formed(result, calibration.youngest, calibration.oldest(), wanted)
-  }
-
-  Distribution.from_logs(calibration.youngest, logs).likeliest(wanted)
-}
 
 // Takes a sample's years given just the samples below it, and given just those above. Only those
 // above can push it toward the old end. Those below are left out there, since being confined to the

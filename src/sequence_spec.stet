@@ -27,6 +27,14 @@ pub spec fn plain_ranges(
   Distribution.from_logs(calibration.youngest, logs).likeliest(wanted)
 }
 
+pub spec fn plain_agreement(calibration: Curve, samples: [Measurement], at: Int) -> Agreement {
+  sample = samples.get(at) else return 0
+  ranges.agreement(
+    Distribution.from_logs(calibration.youngest, likelihoods_of(calibration, sample)),
+    Distribution.from_logs(calibration.youngest, plain_logs(calibration, samples, at)),
+  )
+}
+
 pub spec fn plain_pushed_off(calibration: Curve, samples: [Measurement], at: Int) -> List<End> {
   sample = samples.get(at) else return []
   likelihoods = likelihoods_of(calibration, sample)
@@ -70,6 +78,7 @@ spec fn are_refined_from(
   refined.size == samples.size and every at in max(start, 0)..samples.size {
     refined[at].ranges == plain_ranges(calibration, samples, at, wanted)
       and are_well_formed(refined[at].ranges, calibration.youngest, calibration.oldest(), wanted)
+      and refined[at].agreement == plain_agreement(calibration, samples, at)
       and refined[at].pushed_off == plain_pushed_off(calibration, samples, at)
   }
 }
@@ -104,7 +113,7 @@ fn count_alone(calibration: Curve, sample: Measurement) -> Size? {
 }
 
 fn count_in(calibration: Curve, logs: [F64], wanted: Wanted) -> Size? {
-  ranges_from(calibration, logs, wanted).size
+  Distribution.from_logs(calibration.youngest, logs).likeliest(wanted).size
 }
 
 proof fn later_counts_are_part(
