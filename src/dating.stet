@@ -9,6 +9,15 @@ pub fn calibrate(calibration: Curve, measurement: Measurement) -> Distribution {
   Distribution.from_logs(calibration.youngest, calibration.log_likelihoods(measurement))
 }
 
+// Returns each year's logarithm. The sample's best year gets 0. On a steep curve even that year's
+// logarithm can be so large that adding it to the other samples' would round theirs away.
+pub fn likelihoods_of(calibration: Curve, sample: Measurement) -> List<F64> {
+  var logs = calibration.log_likelihoods(sample)
+  peak = logs.max() else panic("there is at least one year")
+  for edit log in logs { log -= peak }
+  logs
+}
+
 // Returns the ends to flag beside these ranges. `pushed_off` has those beyond which a sequence may
 // push the sample.
 pub fn flags(

@@ -51,14 +51,121 @@ fn normalized(shares: [F64]) -> List<F64> {
 pub fn is_possible(curve: [Dated], samples: [Dated]) -> Bool {
   var open_years = List.filled_by(curve.size, year => year)
   for sample in samples {
-    own = alone(curve, sample)
-    open_years = List.filled_by(curve.size, year => year).filter(year => {
-      own.filter(other => other > own[year]).sum() < 0.9999
-        and open_years.any(below => year <= below)
-    })
+    open_years =
+      plausible_years(curve, sample).filter(year => open_years.any(below => year <= below))
   }
 
   not open_years.is_empty()
+}
+
+fn plausible_years(curve: [Dated], sample: Dated) -> List<Int> {
+  own = alone(curve, sample)
+  List
+    .filled_by(curve.size, year => year)
+    .filter(year => own.filter(other => other > own[year]).sum() < 0.9999)
+}
+
+// The youngest and oldest years in any of the samples' 99.99% ranges.
+pub fn window(curve: [Dated], samples: [Dated]) -> (Int, Int) {
+  years = samples.flat_map(sample => plausible_years(curve, sample)).sorted()
+  (years[0], years[years.size - 1])
+}
+
+// Each year's probability, or each duration's.
+pub data Phase { start: List<F64>, end: List<F64>, duration: List<F64>, samples: List<List<F64>> }
+
+// Takes each pair of a start and an end by itself.
+pub fn in_phase(curve: [Dated], samples: [Dated], is_ordered: Bool) -> Phase {
+  own = own_in_window(curve, samples)
+  var phase = Phase.empty(curve.size, samples.size)
+  for start in 0..curve.size {
+    for end in 0..=start {
+      within = own.map(years => copy years[end..=start])
+      ones = List.filled(samples.size, List.filled(start - end + 1, 1.0))
+      choice_count = weigh_choices(ones, is_ordered)[0].sum()
+      for at, weights in weigh_choices(within, is_ordered) {
+        for offset, weight in weights {
+          phase.add(start, end, at, end + offset, weight / choice_count)
+        }
+      }
+    }
+  }
+
+  phase.normalized()
+}
+
+// Returns, for each sample and year, the total weight of the choices that put it there.
+fn weigh_choices(own: [List<F64>], is_ordered: Bool) -> List<List<F64>> {
+  var weights = copy own
+  var below = List.filled(own[0].size, 1.0), above = copy below
+  for at in 0..own.size {
+    top = own.size - 1 - at
+    for year in 0..below.size {
+      weights[at][year] *= below[year]
+      below[year] *= own[at][year]
+      weights[top][year] *= above[year]
+      above[year] *= own[top][year]
+    }
+
+    below =
+      List.filled_by(below.size, year => if is_ordered { below[year..].sum() } else { below.sum() })
+    above = List.filled_by(above.size, year => if is_ordered {
+      above[..=year].sum()
+    } else {
+      above.sum()
+    })
+  }
+
+  weights
+}
+
+// The same as in_phase, by listing every choice of years.
+pub fn in_phase_of_three(curve: [Dated], samples: [Dated], is_ordered: Bool) -> Phase {
+  own = own_in_window(curve, samples)
+  var phase = Phase.empty(curve.size, 3)
+  for start in 0..curve.size {
+    for end in 0..=start {
+      years = List.filled_by(start - end + 1, offset => end + offset)
+      choices = years
+        .flat_map(a => years.flat_map(b => years.map(c => (a, b, c))))
+        .filter(((a, b, c)) => not is_ordered or a >= b >= c)
+      for (a, b, c) in choices {
+        probability = own[0][a] * own[1][b] * own[2][c] / F64(choices.size)
+        for at, year in [a, b, c] { phase.add(start, end, at, year, probability) }
+      }
+    }
+  }
+
+  phase.normalized()
+}
+
+fn own_in_window(curve: [Dated], samples: [Dated]) -> List<List<F64>> {
+  (youngest, oldest) = window(curve, samples)
+  samples.map(sample => {
+    own = alone(curve, sample)
+    List.filled_by(curve.size, year => if youngest <= year <= oldest { own[year] } else { 0.0 })
+  })
+}
+
+fn Phase.empty(year_count: Size, sample_count: Size) -> Phase {
+  zeros = List.filled(year_count, 0.0)
+  Phase { start: zeros, end: zeros, duration: zeros, samples: List.filled(sample_count, zeros) }
+}
+
+fn Phase.add(edit self, start: Int, end: Int, sample: Int, year: Int, probability: F64) {
+  @start[start] += probability
+  @end[end] += probability
+  @duration[start - end] += probability
+  @samples[sample][year] += probability
+}
+
+fn Phase.normalized(self) -> Phase {
+  Phase {
+    start: normalized(@start),
+    end: normalized(@end),
+    duration: normalized(@duration),
+    samples: @samples.map(years => normalized(years)),
+  }
 }
 
 // Whether the sample is over four standard deviations to the same side of every year.

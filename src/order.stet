@@ -2,6 +2,9 @@
 // though two may share a year.
 import ./ranges { Range, covers }
 
+// What's known of the order of some samples in the ground.
+pub type Order = unknown | deepest_first
+
 // Whether `years` gives each sample one of its years, with none older than the one before it.
 spec fn is_ordered_choice(layers: [List<Range>], years: [Int]) -> Bool {
   years.size == layers.size

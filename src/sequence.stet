@@ -9,7 +9,7 @@
 part sequence_spec
 
 import ./curve { Curve, End, Measurement }
-import ./dating
+import ./dating { likelihoods_of }
 import ./order
 import ./ranges { Agreement, Distribution, Range, Wanted, are_well_formed, covers }
 
@@ -184,15 +184,6 @@ fn ends_pushed_off(with_below: [F64], with_above: [F64]) -> List<End> {
 fn is_negligible(logs: [F64], at: Int) -> Bool {
   far_likelier = logs[at] + negligible_odds.ln()
   logs.any(log => log > far_likelier)
-}
-
-// The sample's best year gets 0. On a steep curve even that year's logarithm can be so large that
-// adding it to the other samples' would round theirs away.
-fn likelihoods_of(calibration: Curve, sample: Measurement) -> List<F64> {
-  var logs = calibration.log_likelihoods(sample)
-  peak = logs.max() else panic("there is at least one year")
-  for edit log in logs { log -= peak }
-  logs
 }
 
 // Given what lies below a sample, and its likelihood, returns what lies below the next one up.
