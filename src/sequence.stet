@@ -61,7 +61,8 @@ pub fn refine(calibration: Curve, samples: [Measurement], wanted: Wanted) -> Lis
   refined_ranges(calibration, samples, wanted)
 }
 
-fn plausible_years(calibration: Curve, samples: [Measurement]) -> List<List<Range>>
+// Returns each sample's own 99.99% ranges.
+pub fn plausible_years(calibration: Curve, samples: [Measurement]) -> List<List<Range>>
     fails BadSequence {
   claim if succeeds {
     result.size == samples.size
@@ -84,7 +85,7 @@ fn plausible_years(calibration: Curve, samples: [Measurement]) -> List<List<Rang
   years
 }
 
-fn count_ranges(edit count: Int, added: [Range]) {
+pub fn count_ranges(edit count: Int, added: [Range]) {
   count += added.size
   if count > max_ranges { fail BadSequence.too_many_ranges }
 }
