@@ -1,19 +1,20 @@
 // All that one connection has sent, and the rules for answering it. Nothing here waits.
 //
-// A sequence call is *waiting* until its samples have been dated, and then its group is *ready* to
-// be refined. Any other call is answered as it's received.
+// A sequence or a phase is a *group*. It's *waiting* until its samples have been dated, and then
+// it's *ready* to be refined. Any other call is answered as it's received.
 part batch_spec
 
 import ./curve { Curve, Measurement, Point, max_span }
 import ./dating
 import ./group { Group, Member }
 import ./protocol {
-  Answer, Call, Content, CurveSpan, Id, Refusal, Reply, SampleDate, SampleRequest, SequenceRequest,
+  Answer, Call, Content, CurveSpan, GroupRequest, Id, PhaseRequest, Refusal, Reply, SampleDate,
+  SampleRequest, SequenceRequest,
 }
 import ./ranges { are_well_formed }
 
 const max_calls = 100_000
-const max_names = 100_000  // in all of a connection's sequences together
+const max_names = 100_000  // in all of a connection's groups together
 
 // A call is undated if it was refused, or wasn't a sample.
 type Outcome = dated(Measurement) | undated
@@ -22,8 +23,8 @@ pub type Batch {
   curve: Frozen<Curve>? = none,
   calls: Map<Id, Outcome> = Map(),
   name_count: Int = 0,
-  waiting: Map<Id, SequenceRequest> = Map(),
-  named_by: Map<Id, List<Id>> = Map(),  // the sequences that name each call that's yet to arrive
+  waiting: Map<Id, GroupRequest> = Map(),
+  named_by: Map<Id, List<Id>> = Map(),  // the groups that name each call that's yet to arrive
   ready: Deque<Group> = Deque(),
   sent: ProofOnly<SpecMap<Id, Content>> = proof_only(SpecMap()),  // the first call with each id
 }
@@ -34,9 +35,7 @@ pub type Batch {
     if outcome is :dated(measurement) { was_measured(@sent, id, measurement) }
   }
 
-  claim every id, request in @waiting {
-    @sent.get(id) is some(:valid(:sequence(asked))) and identical(asked, request)
-  }
+  claim every id, request in @waiting { identical(group_sent(@sent, id), some(request)) }
 
   claim every group in @ready.items() { is_as_asked(group, @sent, @curve) }
 
@@ -50,7 +49,7 @@ pub type Batch {
     } and (old @curve is none or identical(@curve, old @curve))
   }
 
-  // A sequence only waits while it has to. The helpers of `receive` break this for a moment, so
+  // A group only waits while it has to. The helpers of `receive` break this for a moment, so
   // it's claimed of `new` and each public method, and not of every value.
   claim every pub method {
     if old @is_settled() { @is_settled() }
@@ -62,7 +61,7 @@ pub fn Batch.new() -> Batch {
   Batch {}
 }
 
-// Returns the replies that are now due: the call's own, and a refusal for each sequence that it
+// Returns the replies that are now due: the call's own, and a refusal for each group that it
 // spoils. Fails if the batch can take no more calls.
 pub fn Batch.receive(edit self, call: Call) -> List<Reply> fails Refusal {
   // A call adds exactly one to the replies that are sent or owed.
@@ -83,18 +82,17 @@ pub fn Batch.receive(edit self, call: Call) -> List<Reply> fails Refusal {
     identical(self, old self)
   }
 
-  // Any reply but the call's own refuses a sequence that names something other than a dated sample.
-  // A new sequence that's within the rules gets no other kind here.
+  // Any reply but the call's own refuses a group that names something other than a dated sample.
+  // A new group that's within the rules gets no other kind here.
   claim if succeeds {
     every at, reply in result {
-      @is_spoiled(reply) or (at == 0 and reply.id == call.id and not old @admits_sequence(call))
+      @is_spoiled(reply) or (at == 0 and reply.id == call.id and not old @admits_group(call))
     }
   }
 
-  // Only such a sequence counts toward the limit on names.
+  // Only such a group counts toward the limit on names.
   claim @name_count
-    == old @name_count
-      + if succeeds and old @admits_sequence(call) { name_count_of(call) } else { 0 }
+    == old @name_count + if succeeds and old @admits_group(call) { name_count_of(call) } else { 0 }
 
   // The curve is the first good one that was sent.
   claim if succeeds and old @curve is none and not old @calls.has(call.id) {
@@ -121,7 +119,7 @@ pub fn Batch.receive(edit self, call: Call) -> List<Reply> fails Refusal {
   @sent = proof_only(@sent.with_entry(call.id, call.content))
   prove if old @is_settled() {
     every id, request in @waiting {
-      every name in request.deepest_first { name != call.id or @is_listed(id, call.id) }
+      every name in request.names { name != call.id or @is_listed(id, call.id) }
     }
   }
 
@@ -148,7 +146,7 @@ pub fn Batch.next_group(edit self) -> Group? {
   @ready.pop_front()
 }
 
-// Refuses each sequence that still lacks a sample. Call it when no more calls can come.
+// Refuses each group that still lacks a sample. Call it when no more calls can come.
 pub fn Batch.refuse_waiting(edit self) -> List<Reply> {
   claim result.size + @owed() == old @owed() and @waiting.is_empty()
   claim every id: Id { count_to(result, id) + @owed_to(id) == old @owed_to(id) }
@@ -158,12 +156,12 @@ pub fn Batch.refuse_waiting(edit self) -> List<Reply> {
 
   abandoned = replace(edit @waiting, Map())
   abandoned.map((id, request) => {
-    missing = request.deepest_first.filter(name => not @calls.has(name))
+    missing = request.names.filter(name => not @calls.has(name))
     protocol.refuse(id, :incomplete_sequence, "never received {missing.join(", ")}")
   })
 }
 
-// Returns none for a sequence, which is left waiting.
+// Returns none for a group, which is left waiting.
 fn Batch.accept(edit self, call: Call) -> Answer? fails Refusal {
   proved require @calls.has(call.id) and not @waiting.has(call.id)
   proved require identical(@sent.get(call.id), some(call.content))
@@ -173,7 +171,7 @@ fn Batch.accept(edit self, call: Call) -> Answer? fails Refusal {
   }
 
   claim @name_count == old @name_count + if succeeds { name_count_of(call) } else { 0 }
-  claim if call.content is :valid(:sequence(request)) { succeeds == old @allows(request) }
+  claim if group_asked(call.content) is some(request) { succeeds == old @allows(request) }
   claim if old @is_settled_but_for_arrival(call.id) { @is_settled_but_for_arrival(call.id) }
   claim @owed() == old @owed() + if succeeds and result is none { 1 } else { 0 }
   claim every id: Id {
@@ -184,14 +182,18 @@ fn Batch.accept(edit self, call: Call) -> Answer? fails Refusal {
     :valid(:curve(request)) => :curve(@set_curve(request.points))
     :valid(:sample(request)) => :sample(@date_sample(call.id, request))
     :valid(:sequence(request)) => {
-      @add_sequence(call.id, request)
+      @add_group(call.id, request.group())
+      none
+    }
+    :valid(:phase(request)) => {
+      @add_group(call.id, request.group())
       none
     }
     :malformed(reason) => fail Refusal { code: :bad_call, message: reason }
   }
 }
 
-// A batch has one curve, so that a sequence never mixes dates from two.
+// A batch has one curve, so that a group never mixes dates from two.
 fn Batch.set_curve(edit self, points: [Point]) -> CurveSpan fails Refusal {
   if @curve is not none {
     fail Refusal { code: :second_curve, message: "this connection already has a curve" }
@@ -230,13 +232,13 @@ fn Batch.date_sample(edit self, id: Id, request: SampleRequest) -> SampleDate fa
   SampleDate { off_curve: dating.flags(calibration, measurement, ranges, []), ranges }
 }
 
-fn Batch.add_sequence(edit self, id: Id, request: SequenceRequest) fails Refusal {
-  proved require @sent.get(id) is some(:valid(:sequence(asked))) and identical(asked, request)
+fn Batch.add_group(edit self, id: Id, request: GroupRequest) fails Refusal {
+  proved require identical(group_sent(@sent, id), some(request))
   claim succeeds == old @allows(request)
 
-  // It's listed under each call that it lacks, and no other sequence's listing is lost.
+  // It's listed under each call that it lacks, and no other group's listing is lost.
   claim if succeeds {
-    every name in request.deepest_first { @calls.has(name) or @is_listed(id, name) }
+    every name in request.names { @calls.has(name) or @is_listed(id, name) }
   }
 
   claim every other: Id {
@@ -245,13 +247,14 @@ fn Batch.add_sequence(edit self, id: Id, request: SequenceRequest) fails Refusal
     }
   }
 
-  names = request.deepest_first
+  names = request.names
   if Set.of(names).size < names.size {
-    fail Refusal { code: :bad_call, message: "a sequence can't name a sample twice" }
+    fail Refusal { code: :bad_call, message: "a {request.kind.noun()} can't name a sample twice" }
   }
 
   if @name_count + names.size > max_names {
-    fail Refusal { code: :over_limit, message: "sequences may name {max_names} samples in all" }
+    groups = if request.kind is :sequence { "sequences" } else { "phases and sequences" }
+    fail Refusal { code: :over_limit, message: "{groups} may name {max_names} samples in all" }
   }
 
   @name_count += names.size
@@ -268,7 +271,7 @@ fn Batch.add_sequence(edit self, id: Id, request: SequenceRequest) fails Refusal
   }
 }
 
-// Settles the sequences that this call affects.
+// Settles the groups that this call affects.
 fn Batch.settle_after(edit self, arrived: Id, edit replies: List<Reply>) {
   proved require @calls.has(arrived)
   claim replies.size + @owed() == old replies.size + old @owed()
@@ -282,7 +285,7 @@ fn Batch.settle_after(edit self, arrived: Id, edit replies: List<Reply>) {
 
   spec was_settled = @is_settled_but_for_arrival(arrived)
 
-  // A new sequence may already have all its samples.
+  // A new group may already have all its samples.
   @settle(arrived, edit replies)
   ids = @named_by.swap_remove(arrived) else []
   for at, id in ids {
@@ -293,25 +296,26 @@ fn Batch.settle_after(edit self, arrived: Id, edit replies: List<Reply>) {
   }
 }
 
-// If this call is a waiting sequence, refuses it or makes it ready, as soon as either is possible.
+// If this call is a waiting group, refuses it or makes it ready, as soon as either is possible.
 fn Batch.settle(edit self, id: Id, edit replies: List<Reply>) {
   claim replies.size + @owed() == old replies.size + old @owed()
   claim (old replies).is_prefix_of(replies)
   claim every at in old replies.size..replies.size { @is_spoiled(replies[at]) }
-  claim if @waiting.get(id) is some(request) { @must_wait(request.deepest_first) }
+  claim if @waiting.get(id) is some(request) { @must_wait(request.names) }
   claim every other, request in @waiting { identical((old @waiting).get(other), some(request)) }
   claim every other: Id {
     count_to(replies, other) + @owed_to(other) == count_to(old replies, other) + old @owed_to(other)
   }
 
   request = @waiting.get(id) else return
-  match @gather(request.deepest_first) {
+  match @gather(request.names) {
     :incomplete => return
     :spoiled(name) => {
       replies.push(protocol.refuse(id, :bad_member, "{name} was refused, or isn't a sample"))
     }
     :complete(members) => @ready.push_back(Group {
       id,
+      kind: request.kind,
       curve: @curve else panic("a sample can't be dated without a curve"),
       members,
       wanted: protocol.wanted(request.probability),

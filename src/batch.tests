@@ -1,5 +1,5 @@
 import ./curve { Age, SampleError }
-import ./protocol { CurveRequest, Names }
+import ./protocol { CurveRequest, Names, PhaseNames }
 
 fn with_curve() -> Batch {
   var batch = Batch()
@@ -16,11 +16,16 @@ fn sequence(id: Id, deepest_first: Names) -> Call {
   Call { id, content: :valid(:sequence(SequenceRequest { deepest_first })) }
 }
 
+fn phase(id: Id, samples: PhaseNames) -> Call {
+  Call { id, content: :valid(:phase(PhaseRequest { samples })) }
+}
+
 fn summary(reply: Reply) -> Text {
   kind = match reply.answer {
     :curve(_) => "curve"
     :sample(_) => "sample"
     :sequence(_) => "sequence"
+    :phase(_) => "phase"
     :refused(refusal) => refusal.code.name
   }
 
@@ -89,6 +94,32 @@ test "sequences may name only so many samples" {
   expect batch.play(sequence("s", ["a", "b", "c"])) == ["s over_limit"]
   expect batch.play(sequence("t", ["a", "b"])) == []
   expect batch.play(sequence("u", ["a"])) == ["u over_limit"]
+}
+
+test "phases and sequences share the limit on names" {
+  var batch = Batch { ..with_curve(), name_count: max_names - 5 }
+  expect batch.play(sequence("s", ["a", "b"])) == []
+  expect batch.play(phase("p", ["a", "b", "c", "d"])) == ["p over_limit"]
+  expect batch.play(phase("q", ["a", "b", "a"])) == ["q bad_call"]
+  expect batch.play(phase("r", ["a", "b", "c"])) == []
+  expect batch.play(sequence("t", ["a"])) == ["t over_limit"]
+}
+
+test "phases and sequences take their turns together" {
+  var batch = with_curve()
+  for call in [
+    phase("p", ["a", "b", "c"]),
+    sequence("s", ["a", "c"]),
+    phase("q", ["c", "b", "a"]),
+    sample("a", 52.0),
+    sample("b", 51.0),
+  ] {
+    _ = batch.receive(call)
+  }
+
+  expect batch.play(sample("c", 50.0)) == ["c sample", "p phase", "s sequence", "q phase"]
+  expect batch.play(phase("r", ["a", "b", each("p", "r", "s")])) == ["r bad_member"]
+  expect batch.play(sequence("t", ["p"])) == ["t bad_member"]
 }
 
 type Name = a | b | c | d | e | f
@@ -162,4 +193,10 @@ test "the most extreme numbers that a client may send are answered" (
   if dated.is_empty() { return }
   replies = batch.play(sequence("all", dated))
   expect replies == ["all sequence"] or replies == ["all impossible_sequence"]
+
+  if dated.size < 3 { return }
+  expect batch.play(phase("p", dated)) == ["p phase"]
+  ordered = Call { id: "q", content: :valid(:phase(PhaseRequest { deepest_first: dated })) }
+  expect batch.play(ordered)
+    == [if replies == ["all sequence"] { "q phase" } else { "q impossible_sequence" }]
 }

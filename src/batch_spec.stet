@@ -53,34 +53,61 @@ spec fn was_measured(sent: SpecMap<Id, Content>, id: Id, measurement: Measuremen
     and identical(measurement.error, request.error)
 }
 
-// Whether the group has the connection's curve, the probability of its own sequence call, and the
+// What the call asks for, if it's a well-formed sequence or phase.
+spec fn group_asked(content: Content) -> GroupRequest? {
+  match content {
+    :valid(:sequence(SequenceRequest { deepest_first: names, probability })) => GroupRequest {
+      kind: :sequence,
+      names,
+      probability,
+    }
+    :valid(:phase(PhaseRequest { samples: some(names), probability, .. })) => GroupRequest {
+      kind: :phase(:unknown),
+      names,
+      probability,
+    }
+    :valid(:phase(PhaseRequest { deepest_first: some(names), probability, .. })) => GroupRequest {
+      kind: :phase(:deepest_first),
+      names,
+      probability,
+    }
+    else => none
+  }
+}
+
+spec fn group_sent(sent: SpecMap<Id, Content>, id: Id) -> GroupRequest? {
+  group_asked(try sent.get(id))
+}
+
+// Whether the group has the connection's curve, the kind and probability of its own call, and the
 // measurements of just the samples that the call names, in that order.
 spec fn is_as_asked(group: Group, sent: SpecMap<Id, Content>, curve: Frozen<Curve>?) -> Bool {
-  sent.get(group.id) is some(:valid(:sequence(request)))
+  group_sent(sent, group.id) is some(request)
+    and group.kind == request.kind
     and identical(curve, some(group.curve))
     and group.wanted == protocol.wanted(request.probability)
-    and group.members.size == request.deepest_first.size
+    and group.members.size == request.names.size
     and every at, member in group.members {
-      member.id == request.deepest_first[at] and was_measured(sent, member.id, member.measurement)
+      member.id == request.names[at] and was_measured(sent, member.id, member.measurement)
     }
 }
 
-// Whether each waiting sequence must wait, and will be looked at when a call that it lacks arrives.
+// Whether each waiting group must wait, and will be looked at when a call that it lacks arrives.
 spec fn Batch.is_settled(self) -> Bool { @is_settled_but_for([]) }
 
 // The same, except that those which are due to be looked at may be complete or spoiled.
 spec fn Batch.is_settled_but_for(self, due: [Id]) -> Bool {
   every id, request in @waiting {
-    (due.has(id) or @must_wait(request.deepest_first))
-      and every name in request.deepest_first { @calls.has(name) or @is_listed(id, name) }
+    (due.has(id) or @must_wait(request.names))
+      and every name in request.names { @calls.has(name) or @is_listed(id, name) }
   }
 }
 
-// The same, where those that are due are the call that has arrived and the sequences that name it.
+// The same, where those that are due are the call that has arrived and the groups that name it.
 spec fn Batch.is_settled_but_for_arrival(self, arrived: Id) -> Bool {
   every id, request in @waiting {
-    (id == arrived or @is_listed(id, arrived) or @must_wait(request.deepest_first))
-      and every name in request.deepest_first { @calls.has(name) or @is_listed(id, name) }
+    (id == arrived or @is_listed(id, arrived) or @must_wait(request.names))
+      and every name in request.names { @calls.has(name) or @is_listed(id, name) }
   }
 }
 
@@ -94,24 +121,23 @@ spec fn Batch.must_wait(self, names: [Id]) -> Bool {
     and every name in names { @calls.get(name) is not some(:undated) }
 }
 
-spec fn Batch.admits_sequence(self, call: Call) -> Bool {
-  call.content is :valid(:sequence(request)) and not @calls.has(call.id) and @allows(request)
+spec fn Batch.admits_group(self, call: Call) -> Bool {
+  group_asked(call.content) is some(request) and not @calls.has(call.id) and @allows(request)
 }
 
-// Whether the sequence names no sample twice, and is within the connection's limit.
-spec fn Batch.allows(self, request: SequenceRequest) -> Bool {
-  request.deepest_first.all_distinct(name => name)
-    and @name_count + request.deepest_first.size <= 100_000
+// Whether the group names no sample twice, and is within the connection's limit.
+spec fn Batch.allows(self, request: GroupRequest) -> Bool {
+  request.names.all_distinct(name => name) and @name_count + request.names.size <= 100_000
 }
 
 spec fn name_count_of(call: Call) -> Int {
-  if call.content is :valid(:sequence(request)) { request.deepest_first.size } else { 0 }
+  if group_asked(call.content) is some(request) { request.names.size } else { 0 }
 }
 
-// Whether the reply refuses a sequence for naming a call that arrived and wasn't dated.
+// Whether the reply refuses a group for naming a call that arrived and wasn't dated.
 spec fn Batch.is_spoiled(self, reply: Reply) -> Bool {
   reply.answer is :refused(Refusal { code: :bad_member, .. })
     and reply.id is some(id)
-    and @sent.get(id) is some(:valid(:sequence(request)))
-    and any name in request.deepest_first { @calls.get(name) is some(:undated) }
+    and group_sent(@sent, id) is some(request)
+    and any name in request.names { @calls.get(name) is some(:undated) }
 }

@@ -6,7 +6,7 @@ test "a group may have 100,000 ranges, and is refused as over the limit with mor
   zigzag = Curve(List<Point>.filled_by(2000, year => (year, F64(year % 2 * 1000), 0.0)))
   measurement = Measurement { age: 0.0, error: 10.0 }
   members = List.filled_by(101, at => Member { id: "{at}", measurement })
-  group = Group { id: "s", curve: Frozen.of(zigzag), members, wanted: 0.954 }
+  group = Group { id: "s", kind: :sequence, curve: Frozen.of(zigzag), members, wanted: 0.954 }
 
   expect Group { ..group, members: members[..100] }.refine().answer is :sequence(_)
   expect group.refine() == protocol.refuse("s", :over_limit, "a sequence may have 100000 ranges")
@@ -15,7 +15,7 @@ test "a group may have 100,000 ranges, and is refused as over the limit with mor
 // Refines the members on a curve whose ages are its years, from `-reach` to `reach`.
 fn on_straight_curve(reach: Year, members: [Member], wanted: Wanted) -> Answer {
   straight = Curve([(-reach, F64(-reach), 2.0), (reach, F64(reach), 2.0)])
-  Group { id: "s", curve: Frozen.of(straight), members, wanted }.refine().answer
+  Group { id: "s", kind: :sequence, curve: Frozen.of(straight), members, wanted }.refine().answer
 }
 
 const probabilities_asked: List<Wanted> = [0.1, 0.683, 0.954]
@@ -53,9 +53,33 @@ test "samples that are out of order get a low agreement, and are still refined" 
     Member { id: "{age}", measurement: Measurement { age, error } }
   })
 
-  group = Group { id: "s", curve: Frozen.of(straight), members, wanted: 0.954 }
+  group = Group { id: "s", kind: :sequence, curve: Frozen.of(straight), members, wanted: 0.954 }
   :sequence(dates) = group.refine().answer else panic("the order is possible")
   expect dates.samples.map(date => date.agreement) == [33.8, 49.2, 100.0]
   expect dates.samples.flat_map(date => date.ranges.map(range => (range.youngest, range.oldest)))
     == [(1117, 1204), (1104, 1188), (947, 1073)]
+}
+
+test "the order in which a phase names its samples changes only how they're listed" (seed: u32) {
+  var rng = random.new(seed)
+  wiggle = Curve(List<Point>.filled_by(30, year => (year, F64(4 * year + rng.below(50)), 2.0)))
+  var members = List.filled_by(rng.between(3, 12), at => Member {
+    id: "{at}",
+    measurement: Measurement { age: F64(10 * rng.between(5, 9)), error: F64(rng.between(8, 10)) },
+  })
+
+  group = Group {
+    id: "p",
+    kind: :phase(:unknown),
+    curve: Frozen.of(wiggle),
+    members,
+    wanted: 0.683,
+  }
+
+  rng.shuffle(edit members)
+  :phase(first) = group.refine().answer else panic("it's within the limits")
+  :phase(second) = Group { ..group, members }.refine().answer else panic("it's within the limits")
+
+  relisted = members.flat_map(member => first.samples.filter(date => date.id == member.id))
+  expect second == PhaseDates { ..first, samples: relisted }
 }

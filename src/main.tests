@@ -27,12 +27,17 @@ fn send(connection: Str, lines: [Text]) -> List<Text> {
   received
 }
 
-fn sample_call(id: Str, age: Int) -> Text {
-  `{"id":"` + id + `","call":"sample","error":50,"age":` + "{age}" + `}`
+fn sample_call(id: Str, age: Int, error: Int = 50) -> Text {
+  `{"id":"` + id + `","call":"sample","error":` + "{error}" + `,"age":` + "{age}" + `}`
 }
 
 fn sequence_call(id: Str, names: List<Text>) -> Text {
   `{"id":"` + id + `","call":"sequence","deepest_first":` + json.encode(names) + `}`
+}
+
+// `field` is "samples" or "deepest_first".
+fn phase_call(id: Str, field: Str, names: List<Text>) -> Text {
+  `{"id":"` + id + `","call":"phase","` + field + `":` + json.encode(names) + `}`
 }
 
 fn refusal(id: Str, code: Str, message: Str) -> Text {
@@ -167,6 +172,46 @@ test "a sequence is answered at its own probability, and not at its sample's" wi
   })
 }
 
+test "a phase that's sent before its samples is answered after them" with scenarios {
+  with_server(() => {
+    expect send("lab", [
+      `{"id":"curve","call":"curve","points":[[0,0,10],[2000,2000,10]]}`,
+      phase_call("p", "samples", ["e", "d", "c", "b", "a"]),
+      sample_call("a", 1062, 30),
+      sample_call("b", 1031, 25),
+      sample_call("c", 1043, 35),
+      sample_call("d", 1004, 30),
+    ]).map(id_of) == ["curve", "a", "b", "c", "d"]
+
+    [sample, phase] = send("lab", [sample_call("e", 987, 20)]) else panic("two replies are due")
+    expect id_of(sample) == "e"
+    expect phase.starts_with(`{"reply":"phase","id":"p","off_curve":[],`)
+    expect phase.contains(`"start":[{"youngest":998,"oldest":1180,"probability":0.9545`)
+    expect phase.contains(`"end":[{"youngest":871,"oldest":1040,"probability":0.9544`)
+    expect phase.contains(`"duration":[{"shortest":0,"longest":278,"probability":0.9543`)
+    expect phase.contains(`"samples":[{"id":"e","ranges":[{"youngest":961,"oldest":1041,`)
+    expect phase.contains(`"agreement":111.0},{"id":"c",`)
+  })
+}
+
+test "a phase that's too large is refused under its own id, and the connection goes on"
+    with scenarios {
+  with_server(() => {
+    replies = send("lab", [
+      `{"id":"curve","call":"curve","points":[[0,0,10],[50000,50000,10]]}`,
+      sample_call("a", 30_000, 100),
+      sample_call("b", 20_000, 100),
+      sample_call("c", 10_000, 100),
+      phase_call("p", "samples", ["a", "b", "c"]),
+    ])
+
+    message = "the window is 9609 to 30391, and a phase's samples times the square of its window's "
+      + "years may be 1000000000"
+    expect replies[4..] == [refusal("p", "over_limit", message)]
+    expect send("lab", [sample_call("d", 500)])[0].starts_with(`{"reply":"sample","id":"d"`)
+  })
+}
+
 fn id_of(reply: Str) -> Text { json.parse(reply).at("id").text() }
 
 test "laboratories that use the same ids at once each get their own replies, once" with scenarios {
@@ -240,6 +285,16 @@ test "every sequence that's waiting at a shutdown is refused, and not just the f
       shutdown_reply,
       "closed",
     ]
+  })
+}
+
+test "a phase that's waiting at a shutdown is told what it lacked" with scenarios {
+  field = each("samples", "deepest_first")
+  with_server(() => {
+    _ = send("lab", [curve_call, phase_call("p", field, ["a", "b", "d"]), sample_call("b", 500)])
+    send_sigterm()
+    expect send("lab", [])
+      == [refusal("p", "incomplete_sequence", "never received a, d"), shutdown_reply, "closed"]
   })
 }
 
@@ -340,7 +395,7 @@ fn draw_calls(edit rng: random.Rng) -> List<DrawnCall> {
 
 fn DrawnCall.line(self) -> Text {
   call = match @ask {
-    :sample((age, error)) => sample_call(@id, age).replace(`"error":50`, `"error":` + "{error}")
+    :sample((age, error)) => sample_call(@id, age, error)
     :sequence(names) => sequence_call(@id, names)
     :garbled => `{"id":"` + @id + `","call":"sample"}`
   }

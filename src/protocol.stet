@@ -2,6 +2,7 @@
 import format { Flat }
 import json { Json }
 import ./curve { Age, End, Point, SampleError }
+import ./order { Order }
 import ./ranges { Agreement, Probability, Range, Wanted }
 
 // The name that a client gives a call.
@@ -10,25 +11,62 @@ pub type Id = Text where 1 <= it.size <= 100, "must be 1 to 100 bytes"
 // The ids of a sequence's sample calls.
 pub type Names = List<Id> where 1 <= it.size <= 1000, "must name 1 to 1000 samples"
 
+// The ids of a phase's sample calls.
+pub type PhaseNames = List<Id> where 3 <= it.size <= 1000, "must name 3 to 1000 samples"
+
 // A probability as a client sends it, with any number of digits.
 pub type Fraction = F64 where 0 < it <= 1, "must be above 0 and at most 1"
 
 const two_sigma: Fraction = 0.954
 
-pub type Request = curve(CurveRequest) | sample(SampleRequest) | sequence(SequenceRequest)
+pub type Request =
+  | curve(CurveRequest)
+  | sample(SampleRequest)
+  | sequence(SequenceRequest)
+  | phase(PhaseRequest)
+
 pub Request is Json { tag = :member("call") }
 
 pub data CurveRequest { points: List<Point> }
 pub data SampleRequest { age: Age, error: SampleError, probability: Fraction = two_sigma }
 pub data SequenceRequest { deepest_first: Names, probability: Fraction = two_sigma }
 
-pub type Answer = curve(CurveSpan) | sample(SampleDate) | sequence(SequenceDates) | refused(Refusal)
+pub data PhaseRequest {
+  samples: PhaseNames? = none,
+  deepest_first: PhaseNames? = none,
+  probability: Fraction = two_sigma,
+} where (samples is none) != (deepest_first is none), "needs just one of samples and deepest_first"
+
+pub PhaseRequest is Json { null_is_none = false }
+
+// What a sequence call or a phase call asks for.
+pub data GroupRequest { kind: GroupKind, names: List<Id>, probability: Fraction }
+pub type GroupKind = sequence | phase(Order)
+
+pub type Answer =
+  | curve(CurveSpan)
+  | sample(SampleDate)
+  | sequence(SequenceDates)
+  | phase(PhaseDates)
+  | refused(Refusal)
+
 pub Answer is Json { tag = :member("reply") }
 
 pub data CurveSpan { youngest: Int, oldest: Int }
 pub data SampleDate { off_curve: List<End>, ranges: List<Range> }
 pub data SequenceDates { samples: List<RefinedDate> }
 pub data RefinedDate { id: Id, off_curve: List<End>, ranges: List<Range>, agreement: Agreement }
+
+pub data PhaseDates {
+  off_curve: List<End>,
+  start: List<Range>,
+  end: List<Range>,
+  duration: List<DurationRange>,
+  samples: List<DateInPhase>,
+}
+
+pub data DurationRange { shortest: Int, longest: Int, probability: Probability }
+pub data DateInPhase { id: Id, ranges: List<Range>, agreement: Agreement }
 
 // The code is for programs, and the message is for people.
 pub data Refusal { code: Code, message: Text }
@@ -71,6 +109,23 @@ pub fn parse_call(line: [u8]) -> Call fails Refusal {
   }
 
   Call { id: call.id, content: :valid(call.request.value) }
+}
+
+pub fn SequenceRequest.group(self) -> GroupRequest {
+  GroupRequest { kind: :sequence, names: @deepest_first, probability: @probability }
+}
+
+pub fn PhaseRequest.group(self) -> GroupRequest {
+  order: Order = if @samples is none { :deepest_first } else { :unknown }
+  names = @samples else @deepest_first else panic("a phase has one of the two")
+  GroupRequest { kind: :phase(order), names, probability: @probability }
+}
+
+pub fn GroupKind.noun(self) -> Str {
+  match self {
+    :sequence => "sequence"
+    :phase(_) => "phase"
+  }
 }
 
 // Rounds up, so that ranges never hold less than the client asked for.

@@ -15,6 +15,17 @@ test "a sample's numbers are checked as they come in" {
     == `"probability": must be above 0 and at most 1`
 }
 
+test "a phase has just one list, of 3 to 1,000 names" {
+  (field, other) = each((`"samples"`, `"deepest_first"`), (`"deepest_first"`, `"samples"`))
+  start = `"call":"phase",` + field + `:`
+  expect flaw_in(start + json.encode(List.filled(each(3, 1000), "x"))) == "none"
+  expect flaw_in(start + json.encode(List.filled(each(0, 2, 1001), "x")))
+    == field + ": must name 3 to 1000 samples"
+  expect flaw_in(start + `["a","b","c"],` + other + `:["a","b","c"]`).contains("just one of")
+  expect flaw_in(start + `["a","b","c"],` + other + `:` + each("null", "[]")).starts_with(other)
+  expect flaw_in(`"call":"phase"`).contains("just one of")
+}
+
 test "a misspelled field isn't ignored" {
   expect flaw_in(`"call":"sample","age":1,"error":1,"probabilty":0.99`).contains("probabilty")
 }

@@ -93,7 +93,7 @@ fn next_line(edit connection: Connection) -> List<u8>? {
   }
 }
 
-// Refuses the sequences that can't be completed now, and refines the rest.
+// Refuses the groups that can't be completed now, and refines the rest.
 fn finish(edit connection: Connection, edit calls: Batch) {
   for reply in calls.refuse_waiting() { send(edit connection, reply) }
   loop {
