@@ -4,6 +4,8 @@ import random
 import tasks
 import server/scenarios { checkpoint, send_sigterm, wait, write_bytes }
 import ./model { Dated }
+import ./order { Order }
+import ./protocol { DurationRange, GroupKind }
 import ./ranges { Agreement, Range }
 
 // On this curve, a radiocarbon age is its calendar year.
@@ -367,23 +369,24 @@ test "the calls before a bad line are still answered" with scenarios {
   })
 }
 
-type Ask = sample(Dated) | sequence(List<Text>) | garbled
+type Ask = sample(Dated) | group(GroupKind, List<Text>) | garbled
 data DrawnCall { id: Text, ask: Ask, probability: F64? }
 
-// Draws ten samples, some of them garbled or off the curve, and eight sequences, in any order. A
-// few ids are repeated, and a few names are repeated, never sent or not those of samples.
+// Draws ten samples, some of them garbled or off the curve, eight sequences and six phases, in any
+// order. A few ids are repeated, and a few names are repeated, never sent or not those of samples.
 fn draw_calls(edit rng: random.Rng) -> List<DrawnCall> {
   var calls = List<DrawnCall>()
-  for at in 0..18 {
+  for at in 0..24 {
     var ask = Ask.sample((rng.between(-50, 260), rng.between(8, 16)))
-    if at >= 10 {
-      names =
-        List.filled_by(rng.between(1, 3), _ => "{rng.below(if rng.chance(0.9) { 10 } else { 20 })}")
-      ask = :sequence(names)
+    if at >= 18 {
+      order = if rng.chance(0.5) { Order.unknown } else { :deepest_first }
+      ask = :group(:phase(order), draw_names(edit rng, if at == 18 { 2 } else { 3 }, 4))
+    } else if at >= 10 {
+      ask = :group(:sequence, draw_names(edit rng, 1, 3))
     }
 
     calls.push(DrawnCall {
-      id: "{if rng.chance(0.05) { rng.below(18) } else { at }}",
+      id: "{if rng.chance(0.05) { rng.below(24) } else { at }}",
       ask: if rng.chance(0.05) { :garbled } else { ask },
       probability: if rng.chance(0.2) { none } else { F64(rng.between(1, 1000)) / 1000 },
     })
@@ -393,17 +396,26 @@ fn draw_calls(edit rng: random.Rng) -> List<DrawnCall> {
   calls
 }
 
+fn draw_names(edit rng: random.Rng, fewest: Size, most: Size) -> List<Text> {
+  List.filled_by(
+    rng.between(fewest, most),
+    _ => "{rng.below(if rng.chance(0.9) { 10 } else { 26 })}",
+  )
+}
+
 fn DrawnCall.line(self) -> Text {
   call = match @ask {
     :sample((age, error)) => sample_call(@id, age, error)
-    :sequence(names) => sequence_call(@id, names)
+    :group(:sequence, names) => sequence_call(@id, names)
+    :group(:phase(:unknown), names) => phase_call(@id, "samples", names)
+    :group(:phase(:deepest_first), names) => phase_call(@id, "deepest_first", names)
     :garbled => `{"id":"` + @id + `","call":"sample"}`
   }
 
   if @probability is some(probability) { with_probability(call, "{probability}") } else { call }
 }
 
-// Any reply, or one sample of a sequence's, as a client reads it.
+// Any reply, or one sample of a group's, as a client reads it.
 data Heard is Json {
   id: Text = "",
   reply: Text = "",
@@ -411,6 +423,9 @@ data Heard is Json {
   off_curve: List<Text> = [],
   ranges: List<Range> = [],
   agreement: Agreement = -1,
+  start: List<Range> = [],
+  end: List<Range> = [],
+  duration: List<DurationRange> = [],
   samples: List<Heard> = [],
 }
 
@@ -425,31 +440,57 @@ fn Heard.expect_answers(self, call: DrawnCall, firsts: Map<Text, DrawnCall>, cur
       model.expect_likeliest(@ranges, model.alone(curve, sample), wanted)
       expect @off_curve == model.flags(curve, sample, @ranges, [])
     }
-    :sequence(names) => {
+    :group(kind, names) => {
       arrived = names.filter_map(name => firsts.get(name)?.ask)
       dated = arrived.filter_map(ask => {
         if ask is :sample(sample) and not model.misses(curve, sample) { sample } else { none }
       })
 
-      if Set.of(names).size < names.size {
+      if Set.of(names).size < names.size or (kind is :phase(_) and names.size < 3) {
         expect @code == "bad_call"
       } else if dated.size < arrived.size {
         expect @code == "bad_member"
       } else if dated.size < names.size {
         expect @code == "incomplete_sequence"
-      } else if not model.is_possible(curve, dated) {
+      } else if kind is not :phase(:unknown) and not model.is_possible(curve, dated) {
         expect @code == "impossible_sequence"
       } else {
-        expect @reply == "sequence" and @samples.map(member => member.id) == names
-        for at, probabilities in model.in_sequence(curve, dated) {
-          member = @samples[at]
-          model.expect_likeliest(member.ranges, probabilities, wanted)
-          model.expect_agreement(member.agreement, model.alone(curve, dated[at]), probabilities)
-          pushed = model.pushed_off(curve, dated, at)
-          expect member.off_curve == model.flags(curve, dated[at], member.ranges, pushed)
+        expect @samples.map(member => member.id) == names
+        match kind {
+          :sequence => @expect_sequence(curve, dated, wanted)
+          :phase(order) => @expect_phase(curve, dated, order is :deepest_first, wanted)
         }
       }
     }
+  }
+}
+
+fn Heard.expect_sequence(self, curve: [Dated], dated: [Dated], wanted: F64) {
+  expect @reply == "sequence"
+  for at, probabilities in model.in_sequence(curve, dated) {
+    member = @samples[at]
+    model.expect_likeliest(member.ranges, probabilities, wanted)
+    model.expect_agreement(member.agreement, model.alone(curve, dated[at]), probabilities)
+    pushed = model.pushed_off(curve, dated, at)
+    expect member.off_curve == model.flags(curve, dated[at], member.ranges, pushed)
+  }
+}
+
+fn Heard.expect_phase(self, curve: [Dated], dated: [Dated], is_ordered: Bool, wanted: F64) {
+  expect @reply == "phase"
+  expect @off_curve == model.phase_flags(curve, dated, @start + @end)
+
+  expected = model.in_phase(curve, dated, is_ordered)
+  model.expect_likeliest(@start, expected.start, wanted)
+  model.expect_likeliest(@end, expected.end, wanted)
+  durations = @duration.map(range => {
+    Range { youngest: range.shortest, oldest: range.longest, probability: range.probability }
+  })
+
+  model.expect_likeliest(durations, expected.duration, wanted)
+  for at, member in @samples {
+    model.expect_likeliest(member.ranges, expected.samples[at], wanted)
+    model.expect_agreement(member.agreement, model.alone(curve, dated[at]), expected.samples[at])
   }
 }
 

@@ -201,6 +201,14 @@ pub fn flags(curve: [Dated], sample: Dated, ranges: [Range], pushed: [Text]) -> 
   ends
 }
 
+// `ranges` has those of the start and the end.
+pub fn phase_flags(curve: [Dated], samples: [Dated], ranges: [Range]) -> List<Text> {
+  (youngest, oldest) = window(curve, samples)
+  reaching = ranges + [Range { youngest, oldest, probability: 0 }]
+  ends: List<Text> = ["young", "old"]
+  ends.filter(end => samples.any(sample => flags(curve, sample, reaching, []).has(end)))
+}
+
 fn is_well_older(first: Dated, second: Dated) -> Bool {
   gap = first.0 - second.0
   gap > 0 and gap * gap > 16 * (first.1 * first.1 + second.1 * second.1)
