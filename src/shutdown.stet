@@ -7,7 +7,7 @@ import tasks { Notify }
 
 // The server exits within this time. Work stops sooner, to leave time for the last replies.
 pub const time_to_exit = 30s
-const time_to_work = 25s  // The slowest sequence takes about 20 s.
+const time_to_work = 25s  // The slowest sequence takes about 20 s, and a phase less.
 
 pub shared port Shutdown = Progress { stage, enter }
 

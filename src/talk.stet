@@ -20,7 +20,7 @@ pub const options: listener.Options = listener.Options {
   read_timeout: 60s,
   shutdown_timeout: shutdown.time_to_exit,
   files_per_connection: 0,
-  memory_per_connection: 64 << 20,  // about what the largest sequence needs
+  memory_per_connection: 64 << 20,  // about what the largest sequence or phase needs
   limits: tasks.Limits { cpu: :per_slice(120s), memory: 256 << 20 },
 }
 

@@ -52,3 +52,8 @@ pub fn sample_call(id: Str, age: Int, error: Int = 30) -> Text {
 pub fn sequence_call(id: Str, names: List<Text>) -> Text {
   `{"id":"` + id + `","call":"sequence","deepest_first":` + json.encode(names) + `}`
 }
+
+// `field` is "samples" or "deepest_first".
+pub fn phase_call(id: Str, field: Str, names: List<Text>) -> Text {
+  `{"id":"` + id + `","call":"phase","` + field + `":` + json.encode(names) + `}`
+}

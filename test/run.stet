@@ -3,7 +3,7 @@
 import exec
 import net
 import tasks
-import ./harness { Client, curve_call, sample_call, sequence_call }
+import ./harness { Client, curve_call, phase_call, sample_call, sequence_call }
 
 fn check_half_close(port: net.Port) {
   var client = Client(port)
@@ -15,6 +15,15 @@ fn check_half_close(port: net.Port) {
   sequences: List<Text> = [client.next(), client.next()]
   if sequences.sorted() != ["s sequence", "t incomplete_sequence"] { panic("received {sequences}") }
   client.must_receive(["closed"])
+}
+
+fn check_half_close_with_phase(port: net.Port) {
+  var client = Client(port)
+  client.send([curve_call(2000), sample_call("a", 1062), sample_call("b", 1031)])
+  client.send([phase_call("p", "samples", ["a", "b", "lost"])])
+  client.must_receive(["c curve", "a sample", "b sample"])
+  Net.shutdown(client.socket)
+  client.must_receive(["p incomplete_sequence", "closed"])
 }
 
 // The client sends every call before it reads any reply.
@@ -60,12 +69,35 @@ fn check_sample_overtakes_largest_sequence(port: net.Port) {
   client.must_receive(["late sample", "s sequence"])
 }
 
+// On this curve, a sample with an error of 10 has 39 years each way in its 99.99% range.
+const straight_curve_call = `{"id":"c","call":"curve","points":[[0,0,0],[55000,55000,0]]}`
+
+// Checks that the window is the largest allowed, by trying one that's a year longer too.
+fn check_sample_overtakes_largest_phase(port: net.Port, field: Str, count: Size, window: Size) {
+  ids = List.filled_by(count, at => "layer-{at}")
+  spread = window - 79
+  var client = Client(port)
+  client.send([straight_curve_call, sample_call("older", 30_001, 10), phase_call("p", field, ids)])
+  client.send(
+    List.filled_by(count, at => sample_call(ids[at], 30_000 - spread * at / (count - 1), 10))
+  )
+  client.must_receive(["c curve", "older sample"] + ids.map(id => "{id} sample"))
+
+  began = Clock.monotonic()
+  client.send([phase_call("q", field, ["older"] + ids[1..]), sample_call("late", 5000)])
+  client.must_receive(["late sample", "p phase", "q over_limit"])
+  if Clock.monotonic() - began > 1m { panic("a phase of {count} samples took over a minute") }
+}
+
 fn main() {
   (server, port) = harness.start_server()
   check_half_close(port)
+  check_half_close_with_phase(port)
   check_most_calls(port)
   check_longest_line(port)
   check_sample_overtakes_largest_sequence(port)
+  check_sample_overtakes_largest_phase(port, "samples", 3, 18_257)
+  check_sample_overtakes_largest_phase(port, "deepest_first", 1000, 1000)
 
   // A shutdown lets a sequence finish, and a batch that has arrived.
   var refining = start_sequence(port, 100)
