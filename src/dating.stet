@@ -57,7 +57,7 @@ pub spec fn are_flags(
   }
 }
 
-spec fn reaches(reported: [Range], calibration: Curve, end: End) -> Bool {
+pub spec fn reaches(reported: [Range], calibration: Curve, end: End) -> Bool {
   match end {
     :young => any range in reported { range.youngest <= calibration.youngest }
     :old => any range in reported { range.oldest >= calibration.oldest() }

@@ -1,8 +1,10 @@
 // A sequence or a phase whose samples have all been dated. It holds all that its reply depends on.
+part group_spec
+
 import ./curve { Curve, Measurement }
 import ./dating { are_flags }
 import ./order { Order }
-import ./phase { TooLarge, max_size }
+import ./phase { Phase, TooLarge, is_impossible, is_over_limit, max_size }
 import ./protocol {
   Answer, DateInPhase, DurationRange, GroupKind, Id, PhaseDates, RefinedDate, Refusal, Reply,
   SequenceDates,
@@ -26,55 +28,43 @@ pub data Group {
 
 pub fn Group.refine(self) -> Reply {
   claim result.id == @id
+  claim match @kind {
+    :sequence => @is_sequence_answer(result.answer)
+    :phase(:deepest_first) => @is_phase_answer(result.answer, :deepest_first)
+    :phase(:unknown) => {
+      answer = @sorted_by_id().answer_as_phase(:unknown)
+      @sorted_by_id().is_phase_answer(answer, :unknown) and @is_relisting(result.answer, answer)
+    }
+  }
 
   answer = match @kind {
     :sequence => @answer_as_sequence()
-    :phase(order) => @answer_as_phase(order)
+    :phase(:deepest_first) => @answer_as_phase(:deepest_first)
+
+    // Floats round differently in another order, so the order of naming mustn't reach the sums.
+    :phase(:unknown) => @relisted(@sorted_by_id().answer_as_phase(:unknown))
   }
 
   Reply { id: @id, answer }
 }
 
 fn Group.answer_as_sequence(self) -> Answer {
-  // It's refined if its order is possible, and otherwise refused. Only the limit on ranges can
-  // get it some other refusal.
-  claim match result {
-    :sequence(dates) => is_possible(@curve.value, @measurements()) and @are_dates(dates.samples)
-    :refused(Refusal { code: :impossible_sequence, .. }) =>
-      not is_possible(@curve.value, @measurements())
-    :refused(Refusal { code: :over_limit, .. }) =>
-      has_too_many_ranges(@curve.value, @measurements(), @wanted)
-    else => false
-  }
+  claim @is_sequence_answer(result)
 
   Answer.sequence(@sequence_dates()) catch flaw { :refused(@refusal(flaw)) }
 }
 
 fn Group.answer_as_phase(self, order: Order) -> Answer {
-  Answer.phase(@phase_dates(order)) catch flaw {
-    :refused(match flaw {
+  claim @is_phase_answer(result, order)
+
+  dated = phase.refine(@curve.value, @measurements(), order, @wanted) catch flaw {
+    return :refused(match flaw {
       BadSequence(reason) => @refusal(reason)
       TooLarge(size) => too_large(size)
     })
   }
-}
 
-// Whether each member, in order, has its own ranges at the group's probability, their flags and its
-// own agreement.
-spec fn Group.are_dates(self, dates: [RefinedDate]) -> Bool {
-  dates.size == @members.size and every at, date in dates {
-    date.id == @members[at].id
-      and date.ranges == plain_ranges(@curve.value, @measurements(), at, @wanted)
-      and are_well_formed(date.ranges, @curve.youngest, @curve.oldest(), @wanted)
-      and date.agreement == plain_agreement(@curve.value, @measurements(), at)
-      and are_flags(
-        date.off_curve,
-        @curve.value,
-        @members[at].measurement,
-        date.ranges,
-        plain_pushed_off(@curve.value, @measurements(), at),
-      )
-  }
+  :phase(@phase_dates(dated))
 }
 
 fn Group.measurements(self) -> List<Measurement> {
@@ -96,29 +86,42 @@ fn Group.sequence_dates(self) -> SequenceDates {
   SequenceDates { samples }
 }
 
-fn Group.phase_dates(self, order: Order) -> PhaseDates {
-  // Floats round differently in another order, so the order of naming mustn't reach the sums.
-  summed = match order {
-    :unknown => @members.sorted_by(member => member.id)
-    :deepest_first => copy @members
-  }
+fn Group.phase_dates(self, dated: Phase) -> PhaseDates {
+  claim @are_phase_dates(result, dated)
 
-  dated = phase.refine(@curve.value, summed.map(member => member.measurement), order, @wanted)
-  samples = @members.map(member => {
-    at = summed.find_where(other => other.id == member.id) else panic("every member is summed")
-    DateInPhase {
-      id: member.id,
-      ranges: dated.samples[at].ranges,
-      agreement: dated.samples[at].agreement,
+  samples = List.filled_by(@members.size, at => {
+    sample = dated.samples[at]
+    DateInPhase { id: @members[at].id, ranges: sample.ranges, agreement: sample.agreement }
+  })
+
+  duration = dated.duration.map(range => {
+    DurationRange {
+      shortest: range.youngest,
+      longest: range.oldest,
+      probability: range.probability,
     }
   })
 
-  duration = dated.duration.map(as_duration)
   PhaseDates { off_curve: dated.off_curve, start: dated.start, end: dated.end, duration, samples }
 }
 
-fn as_duration(range: Range) -> DurationRange {
-  DurationRange { shortest: range.youngest, longest: range.oldest, probability: range.probability }
+fn Group.sorted_by_id(self) -> Group {
+  claim is_permutation(result.members, @members)
+  claim identical(result, Group { ..self, members: result.members })
+
+  Group { ..self, members: @members.sorted_by(member => member.id) }
+}
+
+// Lists a phase's samples in the order of these members.
+fn Group.relisted(self, answer: Answer) -> Answer {
+  claim @is_relisting(result, answer)
+
+  :phase(dates) = answer else return answer
+  samples = @members.map(member => {
+    copy dates.samples.first_where(date => date.id == member.id) else panic("every member is dated")
+  })
+
+  :phase(PhaseDates { ..dates, samples })
 }
 
 fn Group.refusal(self, flaw: BadSequence) -> Refusal {

@@ -1,11 +1,15 @@
 // Dates a phase, whose samples all come from between one start and one end.
+part phase_spec
+
 import ./bounds { Span }
 import ./curve { Curve, End, Measurement }
 import ./dating
 import ./order { Order, first_conflict }
-import ./phase_sums
-import ./ranges { Agreement, Range, Wanted, agreement }
-import ./sequence { BadSequence, count_ranges, plausible_years }
+import ./phase_sums { Sums }
+import ./ranges { Agreement, Distribution, Range, Wanted, agreement, are_well_formed, covers }
+import ./sequence {
+  BadSequence, count_ranges, is_possible, plausible_years, widest_count, widest_ranges,
+}
 
 // A phase's size is its number of samples times the square of the number of years in its window.
 pub const max_size = 1_000_000_000
@@ -14,6 +18,7 @@ pub data TooLarge { window: Span }
 
 // The ranges of `duration` are in numbers of years, so their `youngest` is the shortest.
 pub data Phase {
+  window: Span,
   start: List<Range>,
   end: List<Range>,
   duration: List<Range>,
@@ -26,8 +31,55 @@ pub data Refined { ranges: List<Range>, agreement: Agreement }
 // Returns the samples in the order that they're given.
 pub fn refine(calibration: Curve, samples: [Measurement], order: Order, wanted: Wanted) -> Phase
     fails BadSequence | TooLarge {
+  claim if succeeds {
+    result.is_answer_to(calibration, samples, order, wanted)
+  } else if fails BadSequence.impossible(position) {
+    0 <= position < samples.size and is_impossible(calibration, samples, order)
+  } else {
+    is_over_limit(calibration, samples, order, wanted)
+  }
+
+  window = checked_window(calibration, samples, order)
+  sums = phase_sums.add_up(calibration, samples, order, window)
+  start = sums.start.likeliest(wanted)
+  end = sums.end.likeliest(wanted)
+  duration = sums.duration.likeliest(wanted)
+  prove are_well_formed(start, window.youngest, calibration.oldest(), wanted)
+  prove are_well_formed(end, calibration.youngest, window.oldest, wanted)
+  prove are_well_formed(duration, 0, calibration.oldest() - calibration.youngest, wanted)
+  prove count_of(sums.start, wanted) == start.size
+  prove count_of(sums.end, wanted) == end.size
+  prove count_of(sums.duration, wanted) == duration.size
+  prove reply_count(sums, wanted)
+    == start.size + end.size + duration.size + count_in(sums.samples, wanted)
+  refined = refine_samples(
+    calibration,
+    samples,
+    sums.samples,
+    wanted,
+    start.size + end.size + duration.size,
+  )
+  off_curve = flags(calibration, samples, window, start + end)
+  Phase { window, start, end, duration, samples: refined, off_curve }
+}
+
+// Fails with any refusal that can be found before the sums.
+fn checked_window(calibration: Curve, samples: [Measurement], order: Order) -> Span
+    fails BadSequence | TooLarge {
+  claim if succeeds {
+    is_allowed(result, calibration, samples, order)
+  } else if fails BadSequence.impossible(position) {
+    0 <= position < samples.size and is_impossible(calibration, samples, order)
+  } else {
+    is_over_limit_at_once(calibration, samples)
+  }
+
   plausible = plausible_years(calibration, samples)
   window = window_of(plausible)
+  prove any at in 0..samples.size { covers(plausible[at], window.youngest) }
+  prove any at in 0..samples.size { covers(plausible[at], window.oldest) }
+  prove is_window(window, calibration, samples)
+  prove calibration.youngest <= window.youngest <= window.oldest <= calibration.oldest()
   if samples.size * window.year_count() * window.year_count() > max_size {
     fail TooLarge { window }
   }
@@ -36,25 +88,52 @@ pub fn refine(calibration: Curve, samples: [Measurement], order: Order, wanted: 
     fail BadSequence.impossible(position)
   }
 
-  sums = phase_sums.add_up(calibration, samples, order, window)
-  start = sums.start.likeliest(wanted)
-  end = sums.end.likeliest(wanted)
-  duration = sums.duration.likeliest(wanted)
+  window
+}
 
-  var refined = List<Refined>(), range_count = start.size + end.size + duration.size
-  for at, years in sums.samples {
+// The rest of the reply has `other_count` ranges.
+fn refine_samples(
+  calibration: Curve,
+  samples: [Measurement],
+  sums: [Distribution],
+  wanted: Wanted,
+  other_count: Int,
+) -> List<Refined> fails BadSequence {
+  require sums.size == samples.size > 0
+  claim if succeeds {
+    are_refined(result, sums, calibration, samples, wanted)
+      and other_count + result.sum(sample => sample.ranges.size) <= 100_000
+  } else {
+    fails :too_many_ranges and other_count + count_in(sums, wanted) > 100_000
+  }
+
+  var refined = List<Refined>(), range_count = other_count
+  for at, years in sums {
+    invariant are_refined(refined, sums[..at], calibration, samples[..at], wanted)
+    invariant range_count == other_count + count_in(sums[..at], wanted)
+    invariant range_count == other_count + refined.sum(sample => sample.ranges.size)
+    invariant at == 0 or range_count <= 100_000
+
     ranges = years.likeliest(wanted)
     count_ranges(edit range_count, ranges)
     own = dating.calibrate(calibration, samples[at])
     refined.push(Refined { ranges, agreement: agreement(own, years) })
   }
 
-  off_curve = flags(calibration, samples, window, start + end)
-  Phase { start, end, duration, samples: refined, off_curve }
+  refined
 }
 
 // Returns the youngest and oldest years in any of the samples' ranges.
 fn window_of(plausible: [List<Range>]) -> Span {
+  claim every own in plausible { lies_in(own, result) }
+  claim any own in plausible {
+    any range in own { range.youngest == result.youngest }
+  }
+
+  claim any own in plausible {
+    any range in own { range.oldest == result.oldest }
+  }
+
   ranges = plausible.flat_map(own => copy own)
   Span {
     youngest: ranges.map(range => range.youngest).min() else panic("a phase has samples"),
@@ -64,6 +143,9 @@ fn window_of(plausible: [List<Range>]) -> Span {
 
 // `reported` has the ranges of the start and the end.
 fn flags(calibration: Curve, samples: [Measurement], window: Span, reported: [Range]) -> List<End> {
+  require samples.size > 0
+  claim are_flags(result, calibration, samples, window, reported)
+
   reached = End.all.filter(end => match end {
     :young => window.youngest <= calibration.youngest
     :old => window.oldest >= calibration.oldest()

@@ -27,6 +27,12 @@ type Tally {
 
 // The window is in calendar years.
 pub fn add_up(calibration: Curve, samples: [Measurement], order: Order, window: Span) -> Sums {
+  claim result.start.is_within(window.youngest, calibration.oldest())
+  claim result.end.is_within(calibration.youngest, window.oldest)
+  claim result.duration.is_within(0, calibration.oldest() - calibration.youngest)
+  claim result.samples.size == samples.size
+  claim every years in result.samples { years.is_within(window.youngest, window.oldest) }
+
   first = window.youngest - calibration.youngest
   last = window.oldest - calibration.youngest
   var tallies =

@@ -69,6 +69,12 @@ pub fn plausible_years(calibration: Curve, samples: [Measurement]) -> List<List<
       and every at, sample in samples { result[at] == widest_ranges(calibration, sample) }
   }
 
+  claim if succeeds {
+    every own in result {
+      are_well_formed(own, calibration.youngest, calibration.oldest(), 0.9999)
+    }
+  }
+
   claim if fails {
     fails :too_many_ranges and widest_count(calibration, samples) > 100_000
   }

@@ -11,7 +11,7 @@ pub spec fn is_possible(calibration: Curve, samples: [Measurement]) -> Bool {
   }
 }
 
-spec fn widest_ranges(calibration: Curve, sample: Measurement) -> List<Range> {
+pub spec fn widest_ranges(calibration: Curve, sample: Measurement) -> List<Range> {
   dating.calibrate(calibration, sample).likeliest(0.9999)
 }
 
@@ -93,7 +93,7 @@ pub spec fn has_too_many_ranges(
     or refined_count_from(0, calibration, samples, wanted) > 100_000
 }
 
-spec fn widest_count(calibration: Curve, samples: [Measurement]) -> Int {
+pub spec fn widest_count(calibration: Curve, samples: [Measurement]) -> Int {
   samples.sum(sample => count_alone(calibration, sample) else 0)
 }
 
