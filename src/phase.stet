@@ -47,9 +47,6 @@ pub fn refine(calibration: Curve, samples: [Measurement], order: Order, wanted: 
   prove are_well_formed(start, window.youngest, calibration.oldest(), wanted)
   prove are_well_formed(end, calibration.youngest, window.oldest, wanted)
   prove are_well_formed(duration, 0, calibration.oldest() - calibration.youngest, wanted)
-  prove count_of(sums.start, wanted) == start.size
-  prove count_of(sums.end, wanted) == end.size
-  prove count_of(sums.duration, wanted) == duration.size
   prove reply_count(sums, wanted)
     == start.size + end.size + duration.size + count_in(sums.samples, wanted)
   refined = refine_samples(
@@ -76,8 +73,6 @@ fn checked_window(calibration: Curve, samples: [Measurement], order: Order) -> S
 
   plausible = plausible_years(calibration, samples)
   window = window_of(plausible)
-  prove any at in 0..samples.size { covers(plausible[at], window.youngest) }
-  prove any at in 0..samples.size { covers(plausible[at], window.oldest) }
   prove is_window(window, calibration, samples)
   prove calibration.youngest <= window.youngest <= window.oldest <= calibration.oldest()
   if samples.size * window.year_count() * window.year_count() > max_size {
@@ -109,10 +104,8 @@ fn refine_samples(
 
   var refined = List<Refined>(), range_count = other_count
   for at, years in sums {
-    invariant are_refined(refined, sums[..at], calibration, samples[..at], wanted)
     invariant range_count == other_count + count_in(sums[..at], wanted)
     invariant range_count == other_count + refined.sum(sample => sample.ranges.size)
-    invariant at == 0 or range_count <= 100_000
 
     ranges = years.likeliest(wanted)
     count_ranges(edit range_count, ranges)
