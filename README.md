@@ -3,7 +3,8 @@
 A TCP server that converts radiocarbon measurements into calendar ranges. A laboratory connects,
 supplies its calibration curve and sends its samples, each of which is answered at once. It can also
 state the order of some samples in the ground, even before it has sent them, and gets refined ranges
-for that group once they've all been dated.
+for that group once they've all been dated. Or it can name the samples of a phase, such as one
+occupation of a site, and learn when that began and ended, and which samples don't fit.
 
     stet build
     tmp/main --listen 127.0.0.1:1950
@@ -37,10 +38,10 @@ are wrapped here, but each is one line.
 {"reply":"sequence","id":"trench","samples":[
   {"id":"hearth","off_curve":[],"ranges":[
     {"youngest":378,"oldest":422,"probability":0.477935},
-    {"youngest":578,"oldest":622,"probability":0.477940}]},
+    {"youngest":578,"oldest":622,"probability":0.477940}],"agreement":100.0},
   {"id":"seed","off_curve":[],"ranges":[
     {"youngest":238,"oldest":282,"probability":0.478023},
-    {"youngest":318,"oldest":362,"probability":0.478019}]}]}
+    {"youngest":318,"oldest":362,"probability":0.478019}],"agreement":100.0}]}
 ```
 
 Connections share nothing, and nothing is saved. There's no sign-in or TLS.
@@ -48,13 +49,15 @@ Connections share nothing, and nothing is saved. There's no sign-in or TLS.
 ## The protocol
 
 Each call is a JSON object on one line, with an `id` that's a string no other call on the connection
-has. Each gets one reply with that id. A sequence's reply can come after those of later calls.
+has. Each gets one reply with that id. The reply to a *group*, which is a sequence or a phase, can
+come after those of later calls.
 
 | `call` | Its fields |
 |-|-|
 | `curve` | `points` is two or more of `[calendar year, radiocarbon age, error]`, in any order. Those are the first three columns of an IntCal file. A connection has one curve, which comes before its samples. |
 | `sample` | `age` and `error` are in radiocarbon years. `probability` is optional. |
 | `sequence` | `deepest_first` has the ids of sample calls, whether or not they've been sent. `probability` is optional. |
+| `phase` | Exactly one of `samples`, if their order is unknown, and `deepest_first`. It has the ids of three or more sample calls, as in a sequence. `probability` is optional. |
 
 - Calendar years are in cal BP, so a larger one is older. They're whole numbers, written as `100` and
   not `100.0`. A range includes both ends, and ranges are listed youngest first. An error is one
@@ -65,32 +68,66 @@ has. Each gets one reply with that id. A sequence's reply can come after those o
   deviations short of its age. The ranges then suppose that the sample is on the curve.
 - In a sequence, the old end is also flagged if, given just the samples above, that year is at least
   1/3,000 as likely as the sample's likeliest. So is the young end, given just those below.
-- A sample can be in several sequences. Each is refined by itself.
+- A sample can be in several groups. Each is refined by itself.
+- Each sample in a group's reply has an `agreement`, which says how well its refined years fit its
+  own measurement. It's 100 if the group changed nothing, and may be higher. **Laboratories distrust
+  a sample under 60.** The server never refuses one for that.
 
 A refusal looks like `{"reply":"refused","id":"seed","code":"no_curve","message":"send a curve first"}`.
 
 | `code` | Why |
 |-|-|
-| `bad_call`, `bad_curve` | A field is missing, unknown or out of range, a year or a name is repeated, or a curve or a sequence is too long. |
+| `bad_call`, `bad_curve` | A field is missing, unknown or out of range, a year or a name is repeated, a phase has both lists, or a curve or a group is too short or too long. |
 | `duplicate_id`, `second_curve`, `no_curve` | As they say. |
 | `off_curve` | The measurement is more than four standard deviations beyond every year of the curve. |
 | `impossible_sequence` | No choice of years from the samples' 99.99% ranges is in the stated order. |
-| `bad_member` | The sequence names a call that was refused, or isn't a sample. |
-| `incomplete_sequence` | The connection is ending, and a sample that the sequence names never came. |
-| `shutting_down` | The server had to stop before it could refine this sequence. |
-| `over_limit` | A sequence has too many ranges, or the connection's sequences name too many samples. For a line that's too long or a call too many, it has no id and ends the connection. |
+| `bad_member` | The group names a call that was refused, or isn't a sample. |
+| `incomplete_sequence` | The connection is ending, and a sample that the group names never came. |
+| `shutting_down` | The server had to stop before it could refine this group. |
+| `over_limit` | A phase is too large, a group has too many ranges, or the connection's groups name too many samples. For a line that's too long or a call too many, it has no id and ends the connection. |
 | `bad_line`, `idle`, `shutting_down`, `server_full` | These have no id, and end the connection. A bad line is one that isn't a JSON object with a valid id. |
 
 A client may close its sending side when it's done, and read the rest of its replies.
 
+### Phases
+**Choose a phase when the samples come from one stretch of activity,** or when you want to know when
+it began and ended, even if you know their order. A sequence supposes that its samples could be
+anywhere on the curve, so it spreads a short occupation out: for 30 samples from 50 years, its 95.4%
+ranges held the true year 54% of the time. Choose a sequence when order is all that links the
+samples, as with a few layers that are far apart in time.
+
+With the curve `[[0,0,10],[2000,2000,10]]` and samples of 1062±30, 1031±25 and 987±20:
+
+```json
+{"id":"hut","call":"phase","samples":["a","b","c"]}
+{"reply":"phase","id":"hut","off_curve":[],
+  "start":[{"youngest":991,"oldest":1545,"probability":0.954076}],
+  "end":[{"youngest":498,"oldest":1046,"probability":0.954027}],
+  "duration":[{"shortest":0,"longest":912,"probability":0.954136}],
+  "samples":[
+    {"id":"a","ranges":[{"youngest":991,"oldest":1109,"probability":0.954012}],"agreement":95.4},
+    {"id":"b","ranges":[{"youngest":981,"oldest":1078,"probability":0.954071}],"agreement":104.6},
+    {"id":"c","ranges":[{"youngest":951,"oldest":1039,"probability":0.954230}],"agreement":95.0}]}
+```
+
+- `duration` is the start minus the end, shortest first. Samples are listed as they were named.
+- A phase's *window* runs from the youngest to the oldest year in any of its samples' own 99.99%
+  ranges. Its samples are within that, but its start and end may be anywhere on the curve. With only
+  three or four samples those are loosely held, and a longer curve widens their ranges.
+- `off_curve` is for the whole phase. An end of the curve is flagged if the window or a range of
+  `start` or `end` reaches it, or unless every measurement is more than four standard deviations
+  short of it.
+
 ### Limits
 A curve may span 100,000 years. Years, ages and errors are within a million of 0, and a sample's
-error is at least 0.001. An id may have 100 bytes. A sequence may have 1,000 samples and 100,000
-ranges, and a connection's sequences may name 100,000 samples in all. A connection ends at a line of
+error is at least 0.001. An id may have 100 bytes. A group may have 1,000 samples and 100,000
+ranges, counting a phase's start, end and duration. A phase's number of samples times the square of
+the years in its window may be 1,000,000,000, and a larger one is `over_limit` even if it's also
+impossible. A connection's groups may name 100,000 samples in all. A connection ends at a line of
 over 8 MiB, at its 100,001st call, or after an hour of silence.
 
 On a curve of 55,000 years, a sample takes about half a millisecond, and a sequence about 4 ms for
-each of its samples.
+each of its samples. A small phase takes about 0.1 s, and one at the limit 5 to 10 s.
 
 ## The method
 The curve's ages and errors are interpolated linearly to every year. A year's probability is
@@ -99,7 +136,15 @@ variances added. Years are taken from the likeliest down, until they hold the re
 
 In a sequence, every choice of years in which no sample is older than the one below it starts out as
 likely as any other. Each sample's probabilities are summed over all those choices, with no random
-sampling, so the same calls always get the same answer. There are no phase boundaries, outlier
+sampling, so the same calls always get the same answer.
+
+In a phase, every start and end on the curve, with the start no younger, starts out as likely as any
+other pair. Within a pair, so does every choice of years for the samples, or with `deepest_first`
+every choice that's in order. Each is weighed by its samples' own probabilities, which count as zero
+outside the window, and again they're all summed. In any group, samples may share a year.
+
+An agreement is 100 times the sum over years of the sample's own probability times its refined one,
+divided by the sum of its own probability squared. It's rounded to one place. There are no outlier
 models or reservoir offsets, and the curve's errors are treated as independent between samples.
 
 ## What's proved, and what's tested
@@ -108,9 +153,10 @@ around them are only tested.
 
 **Each year's probability** is worked out in floating point, and rounded to about twelve digits of
 the likeliest year's. The proofs take those probabilities as given, so they wouldn't notice a slip in
-the interpolation, the density or a step of a sequence's sums. Those are tested against known
-answers, and against a plain model for sequences of up to 98 samples. The model is itself tested
-against a sum over every ordered choice of years.
+the interpolation, the density, a step of a sequence's sums, any of a phase's sums or the formula for
+agreement. Those are tested against known answers, and against a plain model for sequences of up to
+98 samples and phases of up to 16. With three samples, both are tested against a sum over every
+choice of years.
 
 **The connection** reads and writes JSON, passes groups to a helper thread and sends the replies.
 Generated batches on two connections at once are compared with the model, reply by reply. Others are
@@ -119,15 +165,18 @@ interrupted by a shutdown, and have to get a reply to each call that was taken.
 | Proved | Only tested |
 |-|-|
 | A curve runs from its youngest point to its oldest. A connection uses the first good one that it sent. | Which curves are refused. |
-| The ranges in a reply, for a sample or a sequence, are within the curve and never overlap or touch. | |
+| The ranges in a reply, for a sample, a sequence or a phase, are within the curve and never overlap or touch. A phase's samples are within its window, and its durations are from 0 to the curve's span. | |
 | They hold at least the probability that their own call asked for, and their stated probabilities add up to at least that. | Rounding the request up to six places, and each range's own share. |
 | Every year in a range is likelier than every year left out, and none is included once the likelier ones suffice. So peaks aren't joined across excluded years. | |
-| A well-formed sample with a new id gets the ranges of its own measurement, without waiting for any other call. It's refused just if there's no curve, or it's over four standard deviations beyond every year. | That it isn't held up while a sequence is being refined. |
+| A well-formed sample with a new id gets the ranges of its own measurement, without waiting for any other call. It's refused just if there's no curve, or it's over four standard deviations beyond every year. | That it isn't held up while a group is being refined. |
 | An end is flagged, for a sample or a member of a sequence, just if a range reaches it, the measurement is beyond it or within four standard deviations, or the sequence was found to push the sample there. | Finding that push. |
-| A sequence is refined from just the samples that it names, in the stated order, whichever call came first. Each gets its own ranges under its own id, and working in blocks doesn't change them. | |
-| A sequence only gets ranges if its order fits its samples' 99.99% ranges on the curve, and is only called impossible if it doesn't. | Which sample the message blames. |
-| A well-formed sequence with a new id is otherwise only refused if it repeats a name, names a call that isn't a dated sample, is over a limit, or lacks a sample when the waiting ones are given up. | That they're only given up when the connection ends, and that too many ranges are always refused. |
-| A sequence stops waiting as soon as all of its samples are dated, or it names a call that arrived and wasn't. | That groups are then refined, in order. |
+| A sequence is refined from just the samples that it names, in the stated order, whichever call came first. Each gets its own ranges and agreement under its own id, and working in blocks doesn't change them. | |
+| A phase is dated from just the samples that it names, whichever call came first. With `samples`, the order of naming changes only the order of listing. | That its sums give each sample its own years. |
+| A phase's window is as described above. An end is flagged just if the window or a range of the start or the end reaches it, or a measurement is beyond it or within four standard deviations. | |
+| A phase that's too large, or has too many ranges in its reply, never gets ranges. One that's too large, or has no stated order, is never called impossible. | How long the largest takes. |
+| A group with `deepest_first` only gets ranges if its order fits its samples' 99.99% ranges on the curve, and is only called impossible if it doesn't. | Which sample the message blames. |
+| A well-formed group with a new id is otherwise only refused if it repeats a name, names a call that isn't a dated sample, is over a limit, or lacks a sample when the waiting ones are given up. | Which calls are well formed, that groups are only given up when the connection ends, and that too many ranges are always refused. |
+| A group stops waiting as soon as all of its samples are dated, or it names a call that arrived and wasn't. | That groups are then refined, in order. |
 | Each call within the connection's limit adds exactly one reply, made or owed, and that has its id. A repeated id changes nothing else. | That each reply is delivered, once. |
 
 The proofs cover calls that return. They don't rule out a panic, which would reset that connection:
@@ -135,9 +184,10 @@ indexes and arithmetic that the compiler can't prove safe are checked at run tim
 floating point. A test tries the most extreme numbers that a client may send.
 
 ## The code
-In src/, `curve`, `dating`, `ranges`, `order` and `sequence` are the mathematics. `protocol` has the
+In src/, `curve`, `dating`, `ranges`, `order`, `sequence` and `phase` are the mathematics. A phase's
+probabilities come from `phase_sums` and `bounds`, in the numbers of `wide`. `protocol` has the
 messages, `batch` has one connection's calls and the rules for answering them, and `group` is a
-sequence that's complete. Only three modules ever wait: `talk` runs a connection, `refiner` works on
-its groups in the background, and `shutdown` watches for SIGTERM. `batch_spec` and `sequence_spec`
-define the terms that the claims use, and model.tests is the plain model. The scripts in test/ try
-the built server at its limits.
+sequence or a phase that's complete. Only three modules ever wait: `talk` runs a connection,
+`refiner` works on its groups in the background, and `shutdown` watches for SIGTERM. The files that
+end in `_spec` define the terms that the claims use, and model.tests is the plain model. The scripts
+in test/ try the built server at its limits.
