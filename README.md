@@ -155,8 +155,8 @@ around them are only tested.
 the likeliest year's. The proofs take those probabilities as given, so they wouldn't notice a slip in
 the interpolation, the density, a step of a sequence's sums, any of a phase's sums or the formula for
 agreement. Those are tested against known answers, and against a plain model for sequences of up to
-98 samples and phases of up to 16. With three samples, both are tested against a sum over every
-choice of years.
+98 samples and phases of up to 16. With three samples, the server and the model are both tested
+against a sum over every choice of years.
 
 **The connection** reads and writes JSON, passes groups to a helper thread and sends the replies.
 Generated batches on two connections at once are compared with the model, reply by reply. Others are
