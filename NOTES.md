@@ -1,25 +1,32 @@
 # Notes
 
 ## Open questions
-- **Does a phase's window cut off the "own probability" in an agreement?** Here it doesn't. That's
-  the sample's probability over the whole curve, as in a sequence. The two differ by at most one
-  part in 10,000, which can change the last digit.
+- **What should be printed where rounding would make two ranges meet?** The ticket rounds every end,
+  but 178-222 and 228-272 would then overlap, and merging them would join two peaks. Rules 1, 3 and
+  8 outrank it, so the two ends that face each other aren't rounded: 170-222 and 228-280.
+- **And where it would leave the curve?** By rule 1, a range stops at the curve's end, even if that
+  isn't a multiple. A duration likewise stops at the curve's span, since no two years of the curve
+  are further apart.
 
 ## Rules that must always hold
 1. My ranges are whole years of my curve, and never overlap.
 2. My ranges hold at least the probability that I asked for.
-3. My ranges are the likeliest years. Separate peaks are never joined across a year that was left
-   out.
+3. My ranges are the likeliest years, widened only by the rounding that I asked for. Separate peaks
+   are never joined across a year that was left out.
 4. If my sample runs off the curve, I'm told.
 5. An impossible sequence is refused, and a possible one isn't.
 6. A sequence's ranges come from just the samples that I named, in the order that I stated,
    whichever call arrived first.
 7. Every call gets exactly one reply, and a sample never waits for a sequence.
-8. Every list of ranges in my phase, its duration included, is the likeliest whole years, never
-   overlaps, and holds at least the probability that I asked for.
+8. Every list of ranges in my phase, its duration included, is the likeliest whole years, widened
+   only by the rounding that I asked for. It never overlaps, and holds at least the probability that
+   I asked for.
 9. My phase comes from just the samples that I named, whichever call arrived first. With `samples`,
    the order in which I name them changes only the order in which they're listed.
 10. My phase gets exactly one reply, and no sample waits for it.
+11. Rounding never loses me a year. Every year that I'd get without `round_to` is in my ranges with
+    it.
+12. With no `round_to`, or with 1, my reply is just what it would be if there were no rounding.
 
 ## Other rules that a user would notice
 - Years that are equally likely are all in or all out, so a flat stretch of curve is reported whole.
@@ -30,6 +37,8 @@
   a year are called impossible about one time in 60, by the scatter of their measurements alone.
 - An order that could only hold beyond the curve is impossible, even if its samples were flagged.
 - A sequence uses its own `probability`, and not its samples'. It may have just one sample.
+- An agreement uses the sample's own probability over the whole curve, even in a phase.
+- Rounding may take a phase's sample a few years outside the window.
 - The limit of 100,000 ranges applies to the reply to a sequence or to either kind of phase, and
   also to its samples' 99.99% ranges. With too many of those, even an impossible order is refused as
   `over_limit`.
