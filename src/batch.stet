@@ -12,6 +12,7 @@ import ./protocol {
   SampleRequest, SequenceRequest,
 }
 import ./ranges { are_well_formed }
+import ./rounding
 
 const max_calls = 100_000
 const max_names = 100_000  // in all of a connection's groups together
@@ -227,9 +228,11 @@ fn Batch.date_sample(edit self, id: Id, request: SampleRequest) -> SampleDate fa
   }
 
   @calls[id] = :dated(measurement)
-  ranges =
-    dating.calibrate(calibration, measurement).likeliest(protocol.wanted(request.probability))
-  SampleDate { off_curve: dating.flags(calibration, measurement, ranges, []), ranges }
+  exact = dating.calibrate(calibration, measurement).likeliest(protocol.wanted(request.probability))
+  SampleDate {
+    off_curve: dating.flags(calibration, measurement, exact, []),
+    ranges: rounding.outward(exact, request.round_to, calibration.youngest, calibration.oldest()),
+  }
 }
 
 fn Batch.add_group(edit self, id: Id, request: GroupRequest) fails Refusal {

@@ -214,6 +214,92 @@ test "a phase that's too large is refused under its own id, and the connection g
   })
 }
 
+const straight_points = "[[0,0,10],[2000,2000,10]]"
+
+fn with_round_to(call: Str, round_to: Str) -> Text {
+  call.trim_suffix("}") + `,"round_to":` + round_to + `}`
+}
+
+// Sends a curve with these points and then the calls, and returns the replies to the calls.
+fn replies_on(connection: Str, points: Str, calls: [Text]) -> List<Heard> {
+  curve = `{"id":"curve","call":"curve","points":` + points + `}`
+  send(connection, [curve] + calls)[1..].map(line => json.decode<Heard>(line))
+}
+
+fn printed(ranges: [Range]) -> Text {
+  ranges.map(range => "{range.youngest} to {range.oldest} ({range.probability})").join(", ")
+}
+
+fn years_in(ranges: [Range]) -> List<(Int, Int)> {
+  ranges.map(range => (range.youngest, range.oldest))
+}
+
+test "a sample's ranges are rounded outward, and keep their probability" with scenarios {
+  with_server(() => {
+    replies = replies_on("lab", straight_points, [
+      with_round_to(sample_call("a", 1062, 30), "10"),
+      with_round_to(sample_call("b", 1062, 30), "5"),
+      with_round_to(sample_call("c", 1062, 30), "1"),
+      sample_call("d", 1062, 30),
+      with_round_to(sample_call("e", 1033, 30), "10"),
+      with_round_to(sample_call("f", 1057, 30), "10"),
+    ])
+
+    expect replies.flat_map(reply => years_in(reply.ranges))
+      == [(990, 1130), (995, 1125), (999, 1125), (999, 1125), (970, 1100), (990, 1120)]
+    expect replies[..4].all(reply => F64(reply.ranges[0].probability).is_near(0.95537, 1e-5))
+    expect replies.all(reply => reply.off_curve == [])
+  })
+}
+
+test "each peak is rounded, but never into the next" with scenarios {
+  with_server(() => {
+    [apart, close] = replies_on("lab", "[[0,0,5],[300,300,5],[500,100,5],[900,500,5]]", [
+      with_round_to(sample_call("a", 200, 10), "10"),
+      with_round_to(sample_call("b", 275, 10), "10"),
+    ]) else panic("two replies are due")
+
+    expect printed(apart.ranges)
+      == "170 to 230 (0.318633), 370 to 430 (0.318633), 570 to 630 (0.318633)"
+    expect years_in(close.ranges) == [(250, 297), (303, 350), (650, 700)]
+    expect apart.off_curve + close.off_curve == []
+  })
+}
+
+test "years below zero are rounded outward too" with scenarios {
+  with_server(() => {
+    replies = replies_on("lab", "[[-200,0,5],[300,500,5]]", [
+      with_round_to(sample_call("a", 165, 10), "10"),
+      with_round_to(sample_call("b", 195, 10), "10"),
+    ])
+
+    expect replies.flat_map(reply => years_in(reply.ranges)) == [(-60, -10), (-30, 20)]
+    expect replies.all(reply => reply.off_curve == [])
+  })
+}
+
+test "rounding stops at the curve's ends, and reaching one that way raises no flag" with scenarios {
+  with_server(() => {
+    replies = replies_on("lab", "[[3,3,0],[97,97,0]]", [
+      with_round_to(sample_call("a", 10, 1), "10"),
+      with_round_to(sample_call("b", 90, 1), "10"),
+      with_round_to(sample_call("c", 4, 1), "10"),
+    ])
+
+    expect replies.flat_map(reply => years_in(reply.ranges)) == [(3, 20), (80, 97), (3, 10)]
+    expect replies.map(reply => reply.off_curve.join(",")) == ["", "", "young"]
+  })
+}
+
+test "a sample with a bad round_to is refused, and spoils a sequence that names it" with scenarios {
+  round_to = each("0", "2", "-5", "100", "2.5", `"10"`, "null")
+  with_server(() => {
+    calls: List<Text> = [with_round_to(sample_call("a", 1062), round_to), sequence_call("s", ["a"])]
+    expect replies_on("lab", straight_points, calls).map(reply => reply.code)
+      == ["bad_call", "bad_member"]
+  })
+}
+
 fn id_of(reply: Str) -> Text { json.parse(reply).at("id").text() }
 
 test "laboratories that use the same ids at once each get their own replies, once" with scenarios {

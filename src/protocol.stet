@@ -4,6 +4,7 @@ import json { Json }
 import ./curve { Age, End, Point, SampleError }
 import ./order { Order }
 import ./ranges { Agreement, Probability, Range, Wanted }
+import ./rounding { RoundTo }
 
 // The name that a client gives a call.
 pub type Id = Text where 1 <= it.size <= 100, "must be 1 to 100 bytes"
@@ -28,7 +29,14 @@ pub type Request =
 pub Request is Json { tag = :member("call") }
 
 pub data CurveRequest { points: List<Point> }
-pub data SampleRequest { age: Age, error: SampleError, probability: Fraction = two_sigma }
+
+pub data SampleRequest {
+  age: Age,
+  error: SampleError,
+  probability: Fraction = two_sigma,
+  round_to: RoundTo = 1,
+}
+
 pub data SequenceRequest { deepest_first: Names, probability: Fraction = two_sigma }
 
 pub data PhaseRequest {

@@ -26,6 +26,23 @@ test "a phase has just one list, of 3 to 1,000 names" {
   expect flaw_in(`"call":"phase"`).contains("just one of")
 }
 
+test "round_to is 1, 5 or 10, written as a whole number" {
+  start = `"call":"sample","age":1,"error":1,"round_to":`
+  for good in ["1", "5", "10"] { expect flaw_in(start + good) == "none" }
+  for bad in ["0", "2", "-5", "100"] {
+    expect flaw_in(start + bad) == `"round_to": must be 1, 5 or 10`
+  }
+
+  for bad in ["2.5", "10.0", "1e1", `"10"`, "null", "true"] {
+    expect flaw_in(start + bad).starts_with(`"round_to"`)
+  }
+}
+
+test "a curve has no round_to" {
+  expect flaw_in(`"call":"curve","points":[[0,0,1],[9,9,1]],"round_to":` + each("1", "10", "null"))
+    == "line 1: the name at column 53 isn't allowed here"
+}
+
 test "a misspelled field isn't ignored" {
   expect flaw_in(`"call":"sample","age":1,"error":1,"probabilty":0.99`).contains("probabilty")
 }
