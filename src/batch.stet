@@ -322,6 +322,7 @@ fn Batch.settle(edit self, id: Id, edit replies: List<Reply>) {
       curve: @curve else panic("a sample can't be dated without a curve"),
       members,
       wanted: protocol.wanted(request.probability),
+      round_to: request.round_to,
     })
   }
 

@@ -56,21 +56,23 @@ spec fn was_measured(sent: SpecMap<Id, Content>, id: Id, measurement: Measuremen
 // What the call asks for, if it's a well-formed sequence or phase.
 spec fn group_asked(content: Content) -> GroupRequest? {
   match content {
-    :valid(:sequence(SequenceRequest { deepest_first: names, probability })) => GroupRequest {
-      kind: :sequence,
-      names,
+    :valid(:sequence(SequenceRequest {
+      deepest_first: names,
       probability,
-    }
-    :valid(:phase(PhaseRequest { samples: some(names), probability, .. })) => GroupRequest {
-      kind: :phase(:unknown),
-      names,
+      round_to,
+    })) => GroupRequest { kind: :sequence, names, probability, round_to }
+    :valid(:phase(PhaseRequest {
+      samples: some(names),
       probability,
-    }
-    :valid(:phase(PhaseRequest { deepest_first: some(names), probability, .. })) => GroupRequest {
-      kind: :phase(:deepest_first),
-      names,
+      round_to,
+      ..,
+    })) => GroupRequest { kind: :phase(:unknown), names, probability, round_to }
+    :valid(:phase(PhaseRequest {
+      deepest_first: some(names),
       probability,
-    }
+      round_to,
+      ..,
+    })) => GroupRequest { kind: :phase(:deepest_first), names, probability, round_to }
     else => none
   }
 }
@@ -79,13 +81,14 @@ spec fn group_sent(sent: SpecMap<Id, Content>, id: Id) -> GroupRequest? {
   group_asked(try sent.get(id))
 }
 
-// Whether the group has the connection's curve, the kind and probability of its own call, and the
-// measurements of just the samples that the call names, in that order.
+// Whether the group has the connection's curve, the kind, probability and rounding of its own call,
+// and the measurements of just the samples that the call names, in that order.
 spec fn is_as_asked(group: Group, sent: SpecMap<Id, Content>, curve: Frozen<Curve>?) -> Bool {
   group_sent(sent, group.id) is some(request)
     and group.kind == request.kind
     and identical(curve, some(group.curve))
     and group.wanted == protocol.wanted(request.probability)
+    and group.round_to == request.round_to
     and group.members.size == request.names.size
     and every at, member in group.members {
       member.id == request.names[at] and was_measured(sent, member.id, member.measurement)

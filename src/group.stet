@@ -10,6 +10,7 @@ import ./protocol {
   SequenceDates,
 }
 import ./ranges { Range, Wanted, are_well_formed }
+import ./rounding { RoundTo }
 import ./sequence {
   BadSequence, Refined, has_too_many_ranges, is_possible, max_ranges, plain_agreement,
   plain_pushed_off, plain_ranges,
@@ -24,6 +25,7 @@ pub data Group {
   curve: Frozen<Curve>,
   members: List<Member>,
   wanted: Wanted,
+  round_to: RoundTo = 1,
 }
 
 pub fn Group.refine(self) -> Reply {
@@ -80,7 +82,7 @@ fn Group.sequence_dates(self) -> SequenceDates {
     Member { id, measurement } = @members[at]
     Refined { ranges, agreement, pushed_off } = refined[at]
     off_curve = dating.flags(@curve.value, measurement, ranges, pushed_off)
-    RefinedDate { id, off_curve, ranges, agreement }
+    RefinedDate { id, off_curve, ranges: @rounded(ranges), agreement }
   })
 
   SequenceDates { samples }
@@ -91,10 +93,15 @@ fn Group.phase_dates(self, dated: Phase) -> PhaseDates {
 
   samples = List.filled_by(@members.size, at => {
     sample = dated.samples[at]
-    DateInPhase { id: @members[at].id, ranges: sample.ranges, agreement: sample.agreement }
+    DateInPhase {
+      id: @members[at].id,
+      ranges: @rounded(sample.ranges),
+      agreement: sample.agreement,
+    }
   })
 
-  duration = dated.duration.map(range => {
+  span = @curve.oldest() - @curve.youngest
+  duration = rounding.outward(dated.duration, @round_to, 0, span).map(range => {
     DurationRange {
       shortest: range.youngest,
       longest: range.oldest,
@@ -102,7 +109,17 @@ fn Group.phase_dates(self, dated: Phase) -> PhaseDates {
     }
   })
 
-  PhaseDates { off_curve: dated.off_curve, start: dated.start, end: dated.end, duration, samples }
+  PhaseDates {
+    off_curve: dated.off_curve,
+    start: @rounded(dated.start),
+    end: @rounded(dated.end),
+    duration,
+    samples,
+  }
+}
+
+fn Group.rounded(self, exact: [Range]) -> List<Range> {
+  rounding.outward(exact, @round_to, @curve.youngest, @curve.oldest())
 }
 
 fn Group.sorted_by_id(self) -> Group {

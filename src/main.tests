@@ -227,7 +227,9 @@ fn replies_on(connection: Str, points: Str, calls: [Text]) -> List<Heard> {
 }
 
 fn printed(ranges: [Range]) -> Text {
-  ranges.map(range => "{range.youngest} to {range.oldest} ({range.probability})").join(", ")
+  ranges
+    .map(range => "{range.youngest} to {range.oldest} ({F64(range.probability).to_fixed(5)})")
+    .join(", ")
 }
 
 fn years_in(ranges: [Range]) -> List<(Int, Int)> {
@@ -260,7 +262,7 @@ test "each peak is rounded, but never into the next" with scenarios {
     ]) else panic("two replies are due")
 
     expect printed(apart.ranges)
-      == "170 to 230 (0.318633), 370 to 430 (0.318633), 570 to 630 (0.318633)"
+      == "170 to 230 (0.31863), 370 to 430 (0.31863), 570 to 630 (0.31863)"
     expect years_in(close.ranges) == [(250, 297), (303, 350), (650, 700)]
     expect apart.off_curve + close.off_curve == []
   })
@@ -291,12 +293,71 @@ test "rounding stops at the curve's ends, and reaching one that way raises no fl
   })
 }
 
-test "a sample with a bad round_to is refused, and spoils a sequence that names it" with scenarios {
+test "a sequence is rounded by its own round_to, and not by its samples'" with scenarios {
+  with_server(() => {
+    [a, b, c, rounded, exact] = replies_on("lab", straight_points, [
+      with_round_to(sample_call("a", 1100, 30), "10"),
+      with_round_to(sample_call("b", 1190, 25), "10"),
+      with_round_to(sample_call("c", 1010, 30), "10"),
+      with_round_to(sequence_call("s", ["a", "b", "c"]), "5"),
+      sequence_call("t", ["a", "b", "c"]),
+    ]) else panic("five replies are due")
+
+    expect years_in(a.ranges + b.ranges + c.ranges) == [(1030, 1170), (1130, 1250), (940, 1080)]
+    expect rounded.samples.map(member => printed(member.ranges))
+      == ["1115 to 1205 (0.95486)", "1100 to 1190 (0.95430)", "945 to 1075 (0.95553)"]
+    expect rounded.samples.map(member => member.agreement) == [33.8, 49.2, 100.0]
+    expect exact.samples.flat_map(member => years_in(member.ranges))
+      == [(1117, 1204), (1104, 1188), (947, 1073)]
+    expect ([a, b, c] + rounded.samples + exact.samples).all(date => date.off_curve == [])
+  })
+}
+
+test "every list of ranges in a phase is rounded" with scenarios {
+  with_server(() => {
+    phase = replies_on("lab", straight_points, [
+      sample_call("a", 1062, 30),
+      sample_call("b", 1031, 25),
+      sample_call("c", 987, 20),
+      with_round_to(phase_call("p", "samples", ["a", "b", "c"]), "10"),
+    ])[3]
+
+    expect printed(phase.start) == "990 to 1550 (0.95408)"
+    expect printed(phase.end) == "490 to 1050 (0.95403)"
+    expect printed(phase.durations()) == "0 to 920 (0.95414)"
+    expect phase.samples.flat_map(member => years_in(member.ranges))
+      == [(990, 1110), (980, 1080), (950, 1040)]
+    expect phase.samples.map(member => member.agreement) == [95.4, 104.6, 95.0]
+    expect phase.off_curve == []
+  })
+}
+
+test "a phase is rounded beyond its window, but not beyond the curve or its span" with scenarios {
+  field = each("samples", "deepest_first")
+  with_server(() => {
+    ids: List<Text> = ["a", "b", "c"]
+    call = with_round_to(with_probability(phase_call("p", field, ids), "1"), "10")
+    calls = ids.map(id => sample_call(id, 50, 1)) + [call]
+    phase = replies_on("lab", "[[3,3,0],[97,97,0]]", calls)[3]
+
+    // The window is 46 to 54.
+    expect phase.samples.flat_map(member => years_in(member.ranges)) == List.filled(3, (40, 60))
+    expect years_in(phase.start + phase.end) == [(40, 97), (3, 60)]
+    expect years_in(phase.durations()) == [(0, 94)]
+  })
+}
+
+test "a call with a bad round_to is refused, and spoils a sequence that names it" with scenarios {
   round_to = each("0", "2", "-5", "100", "2.5", `"10"`, "null")
   with_server(() => {
-    calls: List<Text> = [with_round_to(sample_call("a", 1062), round_to), sequence_call("s", ["a"])]
-    expect replies_on("lab", straight_points, calls).map(reply => reply.code)
-      == ["bad_call", "bad_member"]
+    replies = replies_on("lab", straight_points, [
+      with_round_to(sample_call("a", 1062), round_to),
+      with_round_to(sequence_call("s", ["x"]), round_to),
+      with_round_to(phase_call("p", "samples", ["x", "y", "z"]), round_to),
+      sequence_call("t", ["a"]),
+    ])
+
+    expect replies.map(reply => reply.code) == ["bad_call", "bad_call", "bad_call", "bad_member"]
   })
 }
 
@@ -515,6 +576,12 @@ data Heard is Json {
   samples: List<Heard> = [],
 }
 
+fn Heard.durations(self) -> List<Range> {
+  @duration.map(range => {
+    Range { youngest: range.shortest, oldest: range.longest, probability: range.probability }
+  })
+}
+
 // Checks the reply to a call that was the first with its id. `firsts` has all such calls.
 fn Heard.expect_answers(self, call: DrawnCall, firsts: Map<Text, DrawnCall>, curve: [Dated]) {
   wanted = call.probability else 0.954
@@ -569,11 +636,7 @@ fn Heard.expect_phase(self, curve: [Dated], dated: [Dated], is_ordered: Bool, wa
   expected = model.in_phase(curve, dated, is_ordered)
   model.expect_likeliest(@start, expected.start, wanted)
   model.expect_likeliest(@end, expected.end, wanted)
-  durations = @duration.map(range => {
-    Range { youngest: range.shortest, oldest: range.longest, probability: range.probability }
-  })
-
-  model.expect_likeliest(durations, expected.duration, wanted)
+  model.expect_likeliest(@durations(), expected.duration, wanted)
   for at, member in @samples {
     model.expect_likeliest(member.ranges, expected.samples[at], wanted)
     model.expect_agreement(member.agreement, model.alone(curve, dated[at]), expected.samples[at])

@@ -37,18 +37,23 @@ pub data SampleRequest {
   round_to: RoundTo = 1,
 }
 
-pub data SequenceRequest { deepest_first: Names, probability: Fraction = two_sigma }
+pub data SequenceRequest {
+  deepest_first: Names,
+  probability: Fraction = two_sigma,
+  round_to: RoundTo = 1,
+}
 
 pub data PhaseRequest {
   samples: PhaseNames? = none,
   deepest_first: PhaseNames? = none,
   probability: Fraction = two_sigma,
+  round_to: RoundTo = 1,
 } where (samples is none) != (deepest_first is none), "needs just one of samples and deepest_first"
 
 pub PhaseRequest is Json { null_is_none = false }
 
 // What a sequence call or a phase call asks for.
-pub data GroupRequest { kind: GroupKind, names: List<Id>, probability: Fraction }
+pub data GroupRequest { kind: GroupKind, names: List<Id>, probability: Fraction, round_to: RoundTo }
 pub type GroupKind = sequence | phase(Order)
 
 pub type Answer =
@@ -120,13 +125,18 @@ pub fn parse_call(line: [u8]) -> Call fails Refusal {
 }
 
 pub fn SequenceRequest.group(self) -> GroupRequest {
-  GroupRequest { kind: :sequence, names: @deepest_first, probability: @probability }
+  GroupRequest {
+    kind: :sequence,
+    names: @deepest_first,
+    probability: @probability,
+    round_to: @round_to,
+  }
 }
 
 pub fn PhaseRequest.group(self) -> GroupRequest {
   order: Order = if @samples is none { :deepest_first } else { :unknown }
   names = @samples else @deepest_first else panic("a phase has one of the two")
-  GroupRequest { kind: :phase(order), names, probability: @probability }
+  GroupRequest { kind: :phase(order), names, probability: @probability, round_to: @round_to }
 }
 
 pub fn GroupKind.noun(self) -> Str {

@@ -27,7 +27,13 @@ test "a phase has just one list, of 3 to 1,000 names" {
 }
 
 test "round_to is 1, 5 or 10, written as a whole number" {
-  start = `"call":"sample","age":1,"error":1,"round_to":`
+  call = each(
+    `"call":"sample","age":1,"error":1`,
+    `"call":"sequence","deepest_first":["x"]`,
+    `"call":"phase","samples":["x","y","z"]`,
+    `"call":"phase","deepest_first":["x","y","z"]`,
+  )
+  start = call + `,"round_to":`
   for good in ["1", "5", "10"] { expect flaw_in(start + good) == "none" }
   for bad in ["0", "2", "-5", "100"] {
     expect flaw_in(start + bad) == `"round_to": must be 1, 5 or 10`
