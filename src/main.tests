@@ -679,6 +679,50 @@ test "two laboratories at once get the model's reply to each call, once" (seed: 
   })
 }
 
+// The same reply, with each list of ranges rounded by the model.
+fn Heard.rounded(self, step: Int, youngest: Int, oldest: Int) -> Heard {
+  duration = model.rounded(@durations(), step, 0, oldest - youngest).map(range => {
+    DurationRange {
+      shortest: range.youngest,
+      longest: range.oldest,
+      probability: range.probability,
+    }
+  })
+
+  Heard {
+    ..self,
+    ranges: model.rounded(@ranges, step, youngest, oldest),
+    start: model.rounded(@start, step, youngest, oldest),
+    end: model.rounded(@end, step, youngest, oldest),
+    duration,
+    samples: @samples.map(member => member.rounded(step, youngest, oldest)),
+  }
+}
+
+test "round_to changes only the ends of its own call's ranges, as the model does" (seed: u32)
+    with scenarios {
+  var rng = random.new(seed)
+  youngest = rng.between(-60, 20)
+  oldest = youngest + rng.between(30, 50)
+  points = List.filled_by(oldest - youngest + 1, at => (youngest + at, 4 * at + rng.below(50), 3))
+  calls = draw_calls(edit rng)
+  steps = calls.map(_ => [1, 5, 10][rng.below(3)])
+  plain = calls.map(call => call.line())
+  rounding = List.filled_by(calls.size, at => with_round_to(plain[at], "{steps[at]}"))
+
+  with_server(() => {
+    exact = replies_on("plain", json.encode(points), plain)
+    rounded = replies_on("rounding", json.encode(points), rounding)
+    expected = exact.map(reply => {
+      first = calls.find_where(call => call.id == reply.id) else panic("a reply has a call's id")
+      reply.rounded(steps[first], youngest, oldest)
+    })
+
+    expect rounded.sorted_by(reply => (reply.id[..], reply.code[..]))
+      == expected.sorted_by(reply => (reply.id[..], reply.code[..]))
+  })
+}
+
 test "whenever a shutdown comes, each call that was taken is answered before the goodbye" (
   seed: u32,
 ) with scenarios {

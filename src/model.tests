@@ -244,3 +244,22 @@ pub fn expect_likeliest(ranges: [Range], probabilities: [F64], wanted: F64) {
     }
   }
 }
+
+// Walks each end outward to a multiple of `step`, or to a limit. Then puts back the ends of any gap
+// that has no year left in it.
+pub fn rounded(exact: [Range], step: Int, youngest: Int, oldest: Int) -> List<Range> {
+  var wider = copy exact
+  for edit range in wider {
+    while range.youngest % step != 0 and range.youngest > youngest { range.youngest -= 1 }
+    while range.oldest % step != 0 and range.oldest < oldest { range.oldest += 1 }
+  }
+
+  for at in 1..wider.size {
+    if wider[at].youngest - wider[at - 1].oldest < 2 {
+      wider[at - 1].oldest = exact[at - 1].oldest
+      wider[at].youngest = exact[at].youngest
+    }
+  }
+
+  wider
+}
