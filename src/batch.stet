@@ -12,7 +12,7 @@ import ./protocol {
   SampleRequest, SequenceRequest,
 }
 import ./ranges { are_well_formed }
-import ./rounding
+import ./rounding { are_rounded }
 
 const max_calls = 100_000
 const max_names = 100_000  // in all of a connection's groups together
@@ -217,6 +217,7 @@ fn Batch.set_curve(edit self, points: [Point]) -> CurveSpan fails Refusal {
 
 fn Batch.date_sample(edit self, id: Id, request: SampleRequest) -> SampleDate fails Refusal {
   proved require @sent.get(id) is some(:valid(:sample(asked))) and identical(asked, request)
+  claim if succeeds { is_answer_to(request, @curve, :sample(result)) }
 
   calibration = @curve else fail Refusal { code: :no_curve, message: "send a curve first" }
   measurement = Measurement { age: request.age, error: request.error }

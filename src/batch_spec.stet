@@ -32,7 +32,8 @@ spec fn is_curve_of(call: Call, curve: Frozen<Curve>?) -> Bool {
 }
 
 // A sample is only refused if there's no curve, or it misses the curve. Otherwise it gets the
-// likeliest ranges for its own measurement at its own probability, and their flags.
+// likeliest ranges for its own measurement at its own probability, rounded as it asked, and the
+// flags that they had before rounding.
 spec fn is_answer_to(request: SampleRequest, curve: Frozen<Curve>?, answer: Answer) -> Bool {
   calibration = curve else return answer is :refused(Refusal { code: :no_curve, .. })
   measurement = Measurement { age: request.age, error: request.error }
@@ -41,10 +42,12 @@ spec fn is_answer_to(request: SampleRequest, curve: Frozen<Curve>?, answer: Answ
   }
 
   wanted = protocol.wanted(request.probability)
-  answer is :sample(date)
-    and date.ranges == dating.calibrate(calibration, measurement).likeliest(wanted)
-    and are_well_formed(date.ranges, calibration.youngest, calibration.oldest(), wanted)
-    and dating.are_flags(date.off_curve, calibration, measurement, date.ranges, [])
+  answer is :sample(date) and {
+    exact = dating.calibrate(calibration, measurement).likeliest(wanted)
+    are_rounded(date.ranges, exact, request.round_to, calibration.youngest, calibration.oldest())
+      and are_well_formed(date.ranges, calibration.youngest, calibration.oldest(), wanted)
+      and dating.are_flags(date.off_curve, calibration, measurement, exact, [])
+  }
 }
 
 spec fn was_measured(sent: SpecMap<Id, Content>, id: Id, measurement: Measurement) -> Bool {

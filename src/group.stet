@@ -10,7 +10,7 @@ import ./protocol {
   SequenceDates,
 }
 import ./ranges { Range, Wanted, are_well_formed }
-import ./rounding { RoundTo }
+import ./rounding { RoundTo, are_rounded }
 import ./sequence {
   BadSequence, Refined, has_too_many_ranges, is_possible, max_ranges, plain_agreement,
   plain_pushed_off, plain_ranges,
@@ -89,7 +89,7 @@ fn Group.sequence_dates(self) -> SequenceDates {
 }
 
 fn Group.phase_dates(self, dated: Phase) -> PhaseDates {
-  claim @are_phase_dates(result, dated)
+  claim if dated.is_well_formed(@curve.value, @wanted) { @are_phase_dates(result, dated) }
 
   samples = List.filled_by(@members.size, at => {
     sample = dated.samples[at]

@@ -14,22 +14,28 @@ spec fn Group.is_sequence_answer(self, answer: Answer) -> Bool {
   }
 }
 
-// Whether each member, in order, has its own ranges at the group's probability, their flags and its
-// own agreement.
+// Whether each member, in order, has its own ranges at the group's probability and rounding, the
+// flags that they had before rounding, and its own agreement.
 spec fn Group.are_dates(self, dates: [RefinedDate]) -> Bool {
   dates.size == @members.size and every at, date in dates {
+    exact = plain_ranges(@curve.value, @measurements(), at, @wanted)
     date.id == @members[at].id
-      and date.ranges == plain_ranges(@curve.value, @measurements(), at, @wanted)
-      and are_well_formed(date.ranges, @curve.youngest, @curve.oldest(), @wanted)
+      and @are_reported(date.ranges, exact)
       and date.agreement == plain_agreement(@curve.value, @measurements(), at)
       and are_flags(
         date.off_curve,
         @curve.value,
         @members[at].measurement,
-        date.ranges,
+        exact,
         plain_pushed_off(@curve.value, @measurements(), at),
       )
   }
+}
+
+// Whether these are the exact ranges, rounded as the group asked, and are still well formed.
+spec fn Group.are_reported(self, ranges: [Range], exact: [Range]) -> Bool {
+  are_rounded(ranges, exact, @round_to, @curve.youngest, @curve.oldest())
+    and are_well_formed(ranges, @curve.youngest, @curve.oldest(), @wanted)
 }
 
 spec fn Group.is_phase_answer(self, answer: Answer, order: Order) -> Bool {
@@ -46,21 +52,23 @@ spec fn Group.is_phase_answer(self, answer: Answer, order: Order) -> Bool {
   }
 }
 
-// Whether the reply says all of the phase, with each sample under its own id.
+// Whether the reply says all of the phase, rounded, with each sample under its own id.
 spec fn Group.are_phase_dates(self, dates: PhaseDates, dated: Phase) -> Bool {
+  span = @curve.oldest() - @curve.youngest
+  duration = dates.duration.map(range => {
+    Range { youngest: range.shortest, oldest: range.longest, probability: range.probability }
+  })
+
   dates.off_curve == dated.off_curve
-    and dates.start == dated.start
-    and dates.end == dated.end
-    and dates.duration.size == dated.duration.size
-    and every at, range in dates.duration {
-      Range { youngest: range.shortest, oldest: range.longest, probability: range.probability }
-        == dated.duration[at]
-    }
+    and @are_reported(dates.start, dated.start)
+    and @are_reported(dates.end, dated.end)
+    and are_rounded(duration, dated.duration, @round_to, 0, span)
+    and are_well_formed(duration, 0, span, @wanted)
     and dates.samples.size == @members.size
     and every at, date in dates.samples {
       date.id == @members[at].id
         and dated.samples.get(at) is some(sample)
-        and date.ranges == sample.ranges
+        and @are_reported(date.ranges, sample.ranges)
         and date.agreement == sample.agreement
     }
 }

@@ -78,8 +78,9 @@ spec fn are_refined(
 }
 
 // No sample is outside the window, and the phase never starts after it or ends before it.
-spec fn Phase.is_well_formed(self, calibration: Curve, wanted: Wanted) -> Bool {
-  are_well_formed(@start, @window.youngest, calibration.oldest(), wanted)
+pub spec fn Phase.is_well_formed(self, calibration: Curve, wanted: Wanted) -> Bool {
+  calibration.youngest <= @window.youngest <= @window.oldest <= calibration.oldest()
+    and are_well_formed(@start, @window.youngest, calibration.oldest(), wanted)
     and are_well_formed(@end, calibration.youngest, @window.oldest, wanted)
     and are_well_formed(@duration, 0, calibration.oldest() - calibration.youngest, wanted)
     and every sample in @samples {
