@@ -1,6 +1,7 @@
 // Tries the built server on what a simulation can't show: work that takes time, a client that
 // closes only its sending side, and the largest sizes.
 import exec
+import json
 import net
 import tasks
 import ./harness { Client, curve_call, phase_call, sample_call, sequence_call }
@@ -40,6 +41,16 @@ fn check_longest_line(port: net.Port) {
   var client = Client(port)
   client.send([curve_call(200).pad_end(8 << 20), sample_call("a", 100).pad_end((8 << 20) + 1)])
   client.must_receive(["c curve", "- over_limit", "closed"])
+}
+
+// Each sample fits every other year, so the sequence has 100,000 ranges and no room between them.
+fn check_rounding_most_ranges(port: net.Port) {
+  zigzag = List.filled_by(100_000, year => (year, year % 2 * 1000, 0))
+  calls: List<Text> = [sample_call("a", 0), sample_call("b", 0), sequence_call("s", ["a", "b"])]
+  var client = Client(port)
+  client.send([`{"id":"c","call":"curve","points":` + json.encode(zigzag) + `}`])
+  client.send(calls.map(call => call.trim_suffix("}") + `,"probability":1,"round_to":10}`))
+  client.must_receive(["c curve", "a sample", "b sample", "s sequence"])
 }
 
 // Returns a client whose sequence "s" is still being refined, on the longest curve allowed.
@@ -95,6 +106,7 @@ fn main() {
   check_half_close_with_phase(port)
   check_most_calls(port)
   check_longest_line(port)
+  check_rounding_most_ranges(port)
   check_sample_overtakes_largest_sequence(port)
   check_sample_overtakes_largest_phase(port, "samples", 3, 18_257)
   check_sample_overtakes_largest_phase(port, "deepest_first", 1000, 1000)
