@@ -118,18 +118,11 @@ pub fn Batch.receive(edit self, call: Call) -> List<Reply> fails Refusal {
 
   @calls[call.id] = :undated
   @sent = proof_only(@sent.with_entry(call.id, call.content))
-  prove if old @is_settled() {
-    every id, request in @waiting {
-      every name in request.names { name != call.id or @is_listed(id, call.id) }
-    }
-  }
 
   prove if old @is_settled() { @is_settled_but_for_arrival(call.id) }
   var replies = List<Reply>()
   answer = @accept(call) catch refusal { Answer.refused(refusal) }
   if answer is some(due) { replies.push(Reply { id: call.id, answer: due }) }
-
-  prove if old @is_settled() { @is_settled_but_for_arrival(call.id) }
 
   @settle_after(call.id, edit replies)
   replies
