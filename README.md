@@ -55,14 +55,15 @@ come after those of later calls.
 | `call` | Its fields |
 |-|-|
 | `curve` | `points` is two or more of `[calendar year, radiocarbon age, error]`, in any order. Those are the first three columns of an IntCal file. A connection has one curve, which comes before its samples. |
-| `sample` | `age` and `error` are in radiocarbon years. `probability` is optional. |
-| `sequence` | `deepest_first` has the ids of sample calls, whether or not they've been sent. `probability` is optional. |
-| `phase` | Exactly one of `samples`, if their order is unknown, and `deepest_first`. It has the ids of three or more sample calls, as in a sequence. `probability` is optional. |
+| `sample` | `age` and `error` are in radiocarbon years. `probability` and `round_to` are optional. |
+| `sequence` | `deepest_first` has the ids of sample calls, whether or not they've been sent. `probability` and `round_to` are optional. |
+| `phase` | Exactly one of `samples`, if their order is unknown, and `deepest_first`. It has the ids of three or more sample calls, as in a sequence. `probability` and `round_to` are optional. |
 
 - Calendar years are in cal BP, so a larger one is older. They're whole numbers, written as `100` and
   not `100.0`. A range includes both ends, and ranges are listed youngest first. An error is one
   standard deviation.
 - `probability` is above 0 and at most 1, and is 0.954 by default. It's rounded up to six places.
+- `round_to` is 1, 5 or 10, written as a whole number, and is 1 by default. See Rounding, below.
 - `off_curve` lists the ends of the curve, `"young"` or `"old"`, beyond which the sample may lie. An
   end is flagged if a range reaches it, or unless the measurement is more than four standard
   deviations short of its age. The ranges then suppose that the sample is on the curve.
@@ -118,6 +119,20 @@ With the curve `[[0,0,10],[2000,2000,10]]` and samples of 1062±30, 1031±25 and
   `start` or `end` reaches it, or unless every measurement is more than four standard deviations
   short of it.
 
+### Rounding
+Reports round ranges outward. With `"round_to":10`, 999-1125 becomes 990-1130, and with 5 it becomes
+995-1125. Each `youngest` or `shortest` goes down to a multiple, below zero too, and each `oldest`
+or `longest` goes up to one. A group uses its own `round_to`, and not its samples'.
+
+**An end isn't always a multiple,** since ranges still never overlap, join or leave the curve:
+- If rounding would make two ranges meet, the two ends that face each other aren't rounded. With 10,
+  178-222 and 228-272 become 170-222 and 228-280.
+- A range stops at the curve's end, and a duration at the curve's span.
+
+Rounding comes last. All that this page says of probabilities, flags, windows, agreements, limits
+and refusals goes by the years before rounding. So a rounded range may reach an end of the curve
+with no flag.
+
 ### Limits
 A curve may span 100,000 years. Years, ages and errors are within a million of 0, and a sample's
 error is at least 0.001. An id may have 100 bytes. A group may have 1,000 samples and 100,000
@@ -160,14 +175,16 @@ against a sum over every choice of years.
 
 **The connection** reads and writes JSON, passes groups to a helper thread and sends the replies.
 Generated batches on two connections at once are compared with the model, reply by reply. Others are
+sent with and without `round_to`, and may differ only by the model's rounding. Others again are
 interrupted by a shutdown, and have to get a reply to each call that was taken.
 
 | Proved | Only tested |
 |-|-|
 | A curve runs from its youngest point to its oldest. A connection uses the first good one that it sent. | Which curves are refused. |
-| The ranges in a reply, for a sample, a sequence or a phase, are within the curve and never overlap or touch. A phase's samples are within its window, and its durations are from 0 to the curve's span. | |
+| The ranges in a reply, for a sample, a sequence or a phase, are within the curve and never overlap or touch. A phase's durations are from 0 to the curve's span. All that holds with any `round_to`. Before rounding, a phase's samples are within its window. | |
 | They hold at least the probability that their own call asked for, and their stated probabilities add up to at least that. | Rounding the request up to six places, and each range's own share. |
-| Every year in a range is likelier than every year left out, and none is included once the likelier ones suffice. So peaks aren't joined across excluded years. | |
+| Before rounding, every year in a range is likelier than every year left out, and none is included once the likelier ones suffice. So peaks aren't joined across excluded years. | |
+| Each list of ranges is rounded as described above, by its own call's `round_to`. That loses no year, joins no two ranges, and changes no probability, flag or agreement. With 1, it changes nothing. | That 1 is the default, and that anything but 1, 5 or 10 is refused. |
 | A well-formed sample with a new id gets the ranges of its own measurement, without waiting for any other call. It's refused just if there's no curve, or it's over four standard deviations beyond every year. | That it isn't held up while a group is being refined. |
 | An end is flagged, for a sample or a member of a sequence, just if a range reaches it, the measurement is beyond it or within four standard deviations, or the sequence was found to push the sample there. | Finding that push. |
 | A sequence is refined from just the samples that it names, in the stated order, whichever call came first. Each gets its own ranges and agreement under its own id, and working in blocks doesn't change them. | |
@@ -185,9 +202,9 @@ floating point. A test tries the most extreme numbers that a client may send.
 
 ## The code
 In src/, `curve`, `dating`, `ranges`, `order`, `sequence` and `phase` are the mathematics. A phase's
-probabilities come from `phase_sums` and `bounds`, in the numbers of `wide`. `protocol` has the
-messages, `batch` has one connection's calls and the rules for answering them, and `group` is a
-sequence or a phase that's complete. Only three modules ever wait: `talk` runs a connection,
-`refiner` works on its groups in the background, and `shutdown` watches for SIGTERM. The files that
-end in `_spec` define the terms that the claims use, and model.tests is the plain model. The scripts
-in test/ try the built server at its limits.
+probabilities come from `phase_sums` and `bounds`, in the numbers of `wide`. `rounding` widens the
+ranges for a reply. `protocol` has the messages, `batch` has one connection's calls and the rules
+for answering them, and `group` is a sequence or a phase that's complete. Only three modules ever
+wait: `talk` runs a connection, `refiner` works on its groups in the background, and `shutdown`
+watches for SIGTERM. The files that end in `_spec` define the terms that the claims use, and
+model.tests is the plain model. The scripts in test/ try the built server at its limits.
