@@ -163,8 +163,8 @@ divided by the sum of its own probability squared. It's rounded to one place. Th
 models or reservoir offsets, and the curve's errors are treated as independent between samples.
 
 ## What's proved, and what's tested
-The proofs run from a call that has been parsed to a reply that's ready to be written. Two things
-around them are only tested.
+The proofs run from a call that has been parsed, and is within the connection's limit on calls, to a
+reply that's ready to be written. Two things around them are only tested.
 
 **Each year's probability** is worked out in floating point, and rounded to about twelve digits of
 the likeliest year's. The proofs take those probabilities as given, so they wouldn't notice a slip in
@@ -176,25 +176,27 @@ against a sum over every choice of years.
 **The connection** reads and writes JSON, passes groups to a helper thread and sends the replies.
 Generated batches on two connections at once are compared with the model, reply by reply. Others are
 sent with and without `round_to`, and may differ only by the model's rounding. Others again are
-interrupted by a shutdown, and have to get a reply to each call that was taken.
+interrupted by a shutdown, and have to get a reply to each call that was taken. **A client that reads
+late or slowly can lose replies,** as REVIEWS.md shows, so read them while you send.
 
 | Proved | Only tested |
 |-|-|
 | A curve runs from its youngest point to its oldest. A connection uses the first good one that it sent. | Which curves are refused. |
 | The ranges in a reply, for a sample, a sequence or a phase, are within the curve and never overlap or touch. A phase's durations are from 0 to the curve's span. All that holds with any `round_to`. Before rounding, a phase's samples are within its window. | |
-| They hold at least the probability that their own call asked for, and their stated probabilities add up to at least that. | Rounding the request up to six places, and each range's own share. |
+| Each list of ranges holds at least the probability that its own call asked for, and its stated probabilities add up to at least that. | Rounding the request up to six places, and each range's own share. |
 | Before rounding, every year in a range is likelier than every year left out, and none is included once the likelier ones suffice. So peaks aren't joined across excluded years. | |
 | Each list of ranges is rounded as described above, by its own call's `round_to`. That loses no year, joins no two ranges, and changes no probability, flag or agreement. With 1, it changes nothing. | That 1 is the default, and that anything but 1, 5 or 10 is refused. |
-| A well-formed sample with a new id gets the ranges of its own measurement, without waiting for any other call. It's refused just if there's no curve, or it's over four standard deviations beyond every year. | That it isn't held up while a group is being refined. |
-| An end is flagged, for a sample or a member of a sequence, just if a range reaches it, the measurement is beyond it or within four standard deviations, or the sequence was found to push the sample there. | Finding that push. |
-| A sequence is refined from just the samples that it names, in the stated order, whichever call came first. Each gets its own ranges and agreement under its own id, and working in blocks doesn't change them. | |
-| A phase is dated from just the samples that it names, whichever call came first. With `samples`, the order of naming changes only the order of listing. | That its sums give each sample its own years. |
-| A phase's window is as described above. An end is flagged just if the window or a range of the start or the end reaches it, or a measurement is beyond it or within four standard deviations. | |
+| A well-formed sample with a new id gets the ranges of its own measurement, without waiting for any other call. It's refused exactly when there's no curve, or it's over four standard deviations beyond every year. | That it isn't held up while a group is being refined. |
+| For a sample, alone or in a sequence, an end of the curve is flagged exactly when a range reaches it before rounding, the measurement is at most four standard deviations short of its age, or the sequence was found to push the sample there. | Finding that push. |
+| A group is dated from just the samples that it names, whichever call came first. With `deepest_first`, they go into its sums in the stated order. | That the sums obey that order, so that no sample is older than the one below it. |
+| Each sample of a sequence gets its own ranges and agreement, under its own id. | The same for a phase. |
+| In a phase with `samples`, the order in which they're named changes only the order in which they're listed. | |
+| A phase's window is as described above. An end of the curve is flagged exactly when the window reaches it, a range of `start` or `end` does before rounding, or a measurement is at most four standard deviations short of its age. | |
 | A phase that's too large, or has too many ranges in its reply, never gets ranges. One that's too large, or has no stated order, is never called impossible. | How long the largest takes. |
 | A group with `deepest_first` only gets ranges if its order fits its samples' 99.99% ranges on the curve, and is only called impossible if it doesn't. | Which sample the message blames. |
-| A well-formed group with a new id is otherwise only refused if it repeats a name, names a call that isn't a dated sample, is over a limit, or lacks a sample when the waiting ones are given up. | Which calls are well formed, that groups are only given up when the connection ends, and that too many ranges are always refused. |
-| A group stops waiting as soon as all of its samples are dated, or it names a call that arrived and wasn't. | That groups are then refined, in order. |
-| Each call within the connection's limit adds exactly one reply, made or owed, and that has its id. A repeated id changes nothing else. | That each reply is delivered, once. |
+| Apart from an impossible order or a shutdown, a well-formed group with a new id is only refused if it repeats a name, names a call that isn't a dated sample, is over a limit, or still lacks a sample when the server stops waiting. | Which calls are well formed, and which groups a shutdown refuses. That the server waits until the connection ends, and that too many ranges are always refused. |
+| A group stops waiting as soon as all of its samples are dated, or a call that it names is refused or isn't a sample. | That complete groups are then refined, in order. |
+| Each call is given or owed exactly one reply, which has its id. A call that repeats an id changes nothing. | That each reply is delivered, once. |
 
 The proofs cover calls that return. They don't rule out a panic, which would reset that connection:
 indexes and arithmetic that the compiler can't prove safe are checked at run time, and so is the
