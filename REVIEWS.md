@@ -5,12 +5,12 @@ Two bugs, both in delivering replies to a client that reads them late. No date w
 
 ### What was tried
 All of it was on the built server.
-- About 7,900 random batches on short, wiggly, flat and steep curves, against a separate model in
+- About 7,400 random batches on short, wiggly, flat and steep curves, against a separate model in
   25-digit decimals. Samples, sequences, both kinds of phase, agreements and rounding all matched,
   and so did the orders that were called impossible. That model leaves out flags.
 - 20,000 damaged lines, odd ids and numbers, and 8 MB lines of points, fields and nesting.
-- The longest curve, sequences of 1,000 (21 s at worst), phases near the limit and 50,000 waiting
-  groups. Memory peaked at 107 MB. A sample took at most 20 ms while 12 clients refined phases.
+- The longest curve, sequences of 1,000 (21 s at worst), phases of very old samples and 50,000
+  waiting groups. Memory peaked at 107 MB. A sample took 20 ms while 12 clients refined phases.
 - A full server, a stranger speaking HTTP, a repeated id, a client that leaves with work queued, a
   shutdown while busy, a restart, and clients that send or read slowly.
 
