@@ -52,3 +52,48 @@ README.md or NOTES.md names each of these, so they aren't counted as bugs.
   with `round_to` 10 gets 250-297, 303-350 and 650-700. A report would still round those by hand.
 - **Anyone who can connect can keep laboratories out.** Here, 188 connections filled the server.
   They kept their places through two minutes of silence, and are allowed an hour.
+
+## 2027-01-08, a second look
+The code is unchanged. One bug, a third way to lose replies, which is close to bug 2 above. No date
+or flag broke a stated rule.
+
+### What was tried
+All of it was on the built server, and chosen to be what the first review left out.
+- Flags, in 53,000 random batches against a separate model of README.md's rules, for samples,
+  sequences and both kinds of phase. Half had extreme ages and errors. All matched, with no panic.
+- Two made-up curves shaped like IntCal, of 55,000 years. Phases of 3 to 1,000 samples were compared
+  with a sum over every start and end, and sequences of up to 150 with a model. Ranges and
+  agreements matched, but for years that tie to twelve digits, which the server includes.
+- Ties, in 139,000 symmetric samples and 900 groups with a sample on a flat stretch. None was split.
+- 2,500 batches on a curve that was cut short, and again on the whole of it.
+- 150 laboratories at once, 99,999 samples on a long curve sent before any reply was read, and the
+  largest sequence among 98,000 waiting ones (147 MB). Every call got its reply.
+- An hour of silence, a minute's stall within a line, a curve sent over 70 s and a last line of
+  100,001 points with no ending. Slow senders on a full server kept their places.
+- SIGINT, and shutdowns with a backlog of samples, with 360,000 sequences, and with unread replies.
+
+### Bugs
+**3. In a shutdown, a client that sends one more call loses the replies to its earlier ones.**
+- Input: the curve `[[0,0,10],[2000,2000,10]]` and 2,000 calls like
+  `{"id":"s0","call":"sample","age":1000,"error":20}`, each with a new id. Don't read yet. A second
+  later, send the server SIGTERM. Four seconds after that, send one more sample. A second later, read.
+- Right answer: 2,000 sample replies, and then `shutting_down`. NOTES.md says that a connection
+  "sends all that it owes" in a shutdown, and is only reset if its replies are still backed up at 30
+  seconds. This client reads at five. It gets just that without the last call, and gets all 2,001
+  replies without the SIGTERM.
+- What happened: 905 to 1,010 replies in three runs, then a reset, and no `shutting_down`. The server
+  exited with 0. A client that instead sent five samples a second was reset 2.4 s after the SIGTERM,
+  and could read about 1,000 replies and half a line. With 500 or 20,000 samples, nothing was lost.
+  The counts vary with the system's socket buffers.
+- Unlike bug 2, it needs no bad line, so a routine restart can do it to a client that made no mistake.
+
+### For the owner to decide
+Both follow README.md's rules, so they aren't counted as bugs.
+- **A short curve can hide a sample's other peaks, with no flag.** On `[[0,0,5],[300,300,5]]`, 200±10
+  gets 178-222 with 0.955899, and `off_curve` is empty. On the curve in README.md's first example,
+  which goes on from there, those years hold 0.318633. With modest random wiggles it was rare (2 of
+  4,744 unflagged samples changed by over a tenth of their years), but one lost a peak of 17%. The
+  server can't see past the curve, and README.md doesn't tell laboratories to send all of it.
+- **A modest phase of very old samples is too large.** On `[[0,0,10],[55000,55000,10]]`, 11 samples
+  of 40000±1200 get ranges, but 12 are `over_limit`. So are 10 of 40000±1300. Errors of that size are
+  usual at that age, and the laboratory can only leave samples out.
