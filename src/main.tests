@@ -1,5 +1,6 @@
 // These tests run the real main on a simulated network and clock.
 import json { Json }
+import net
 import random
 import tasks
 import server/scenarios { checkpoint, send_sigterm, wait, write_bytes }
@@ -747,5 +748,78 @@ test "whenever a shutdown comes, each call that was taken is answered before the
     answered = (early + late[..late.size - 2]).map(id_of)
     expect early_count <= answered.size <= sent_count
     expect answered.sorted() == calls[..answered.size].map(call => call.id).sorted()
+  })
+}
+
+// A client that only reads when it's told to. It sends a curve, and then samples of 1000±20.
+type Lab { socket: net.Conn, sample_count: Size = 0, received: List<u8> = [] }
+
+fn Lab.new() -> Lab {
+  lab = Lab { socket: net.connect("127.0.0.1", scenarios.port) }
+  lab.send_text(`{"id":"c","call":"curve","points":` + straight_points + "}\n")
+  lab
+}
+
+fn Lab.send_text(self, text: Str) { expect Net.write(@socket, text) is :sent }
+
+fn Lab.send_samples(edit self, count: Size) {
+  calls = List.filled_by(count, at => sample_call("s{@sample_count + at}", 1000, 20) + "\n")
+  @send_text(calls.join(""))
+  @sample_count += count
+}
+
+// Reads what has arrived, up to about this many replies.
+fn Lab.read_some(edit self, count: Size) {
+  expect Net.read_some(@socket, edit @received, count * sample_reply(0).size) is not :broken
+}
+
+fn sample_reply(number: Int) -> Text {
+  `{"reply":"sample","id":"s`
+    + "{number}"
+    + `","off_curve":[],`
+    + `"ranges":[{"youngest":955,"oldest":1045,"probability":0.958148}]}`
+}
+
+// Reads to the end of the stream, which has to have the replies to the curve and to the first
+// `count` samples. Returns the codes of the refusals that follow those.
+fn Lab.read_to_end(edit self, count: Size) -> List<Text> {
+  var outcome = Net.read.ok(0)
+  while outcome is :ok(_) {
+    outcome = tasks.limit_waits(1m, () => Net.read(@socket, edit @received, 1 << 16))
+  }
+
+  expect outcome is :closed and @received.ends_with("\n")
+  text = @received.utf8_lossy()
+  lines = text.lines()
+  expect lines.size > count and lines[0] == curve_reply
+  for number in 0..count { expect lines[number + 1] == sample_reply(number) }
+  lines[count + 1..].map(line => json.decode<Heard>(line).code)
+}
+
+test "a client that sends steadily, and reads afterward, gets every reply" with scenarios {
+  with_server(() => {
+    var lab = Lab()
+    for _ in 0..150 {
+      lab.send_samples(100)
+      wait(1s)
+    }
+
+    Net.shutdown(lab.socket)
+    expect lab.read_to_end(15_000) == []
+  })
+}
+
+test "a client that reads slowly, or only after a silence, gets every reply" with scenarios {
+  (count, pace, seconds) = each((5000, 5, 150), (20_000, 0, 130))
+  with_server(() => {
+    var lab = Lab()
+    lab.send_samples(count)
+    for _ in 0..seconds {
+      wait(1s)
+      lab.read_some(pace)
+    }
+
+    Net.shutdown(lab.socket)
+    expect lab.read_to_end(count) == []
   })
 }

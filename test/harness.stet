@@ -5,6 +5,7 @@ import json
 import net
 import settings
 import streams
+import tasks
 
 pub fn start_server() -> (exec.Child, net.Port) {
   program = Env.get("PROGRAM") else panic("PROGRAM isn't set")
@@ -57,3 +58,23 @@ pub fn sequence_call(id: Str, names: List<Text>) -> Text {
 pub fn phase_call(id: Str, field: Str, names: List<Text>) -> Text {
   `{"id":"` + id + `","call":"phase","` + field + `":` + json.encode(names) + `}`
 }
+
+// Returns a client that has sent a short, straight curve and this many samples, and read nothing.
+pub fn Client.with_samples(port: net.Port, count: Size) -> Client {
+  client = Client(port)
+  client.send([`{"id":"c","call":"curve","points":[[0,0,10],[2000,2000,10]]}`])
+  if count > 0 { client.send_samples(0, count) }
+  client
+}
+
+// Their ids are "s" and a number, which begins at `first`.
+pub fn Client.send_samples(self, first: Size, count: Size) {
+  @send(List.filled_by(count, at => sample_call("s{first + at}", 1000, 20)))
+}
+
+// The replies to a curve and that many of those samples.
+pub fn replies_to_samples(count: Size) -> List<Text> {
+  ["c curve"] + List.filled_by(count, at => "s{at} sample")
+}
+
+pub fn pause(time: Duration) { _ = tasks.sleep(time) }

@@ -1,0 +1,46 @@
+// Reads replies minutes late, which tries the real system's socket buffers and timers. It's too
+// slow for the gate, so run it by hand:
+//
+//     stet build && PROGRAM=tmp/main PORT=1951 stet run slow/late_readers.stet
+import exec
+import net
+import tasks
+import ../test/harness { Client, pause, replies_to_samples }
+
+fn check_steady_sender(port: net.Port) {
+  var client = Client.with_samples(port, 0)
+  for second in 0..150 {
+    client.send_samples(100 * second, 100)
+    pause(1s)
+  }
+
+  Net.shutdown(client.socket)
+  client.must_receive(replies_to_samples(15_000) + ["closed"])
+}
+
+fn check_slow_reader(port: net.Port) {
+  var client = Client.with_samples(port, 5000)
+  expected = replies_to_samples(5000)
+  for batch in expected[..750].chunks(5) {
+    client.must_receive(batch)
+    pause(1s)
+  }
+
+  client.must_receive(expected[750..])
+}
+
+fn check_silent_client(port: net.Port) {
+  var client = Client.with_samples(port, 20_000)
+  pause(130s)
+  client.must_receive(replies_to_samples(20_000))
+}
+
+fn main() {
+  (server, port) = harness.start_server()
+  _ = tasks.all(
+    () => check_steady_sender(port),
+    () => check_slow_reader(port),
+    () => check_silent_client(port),
+  )
+  if exec.stop(server, :term, 30s) is not :exited(0) { panic("the server didn't stop cleanly") }
+}
