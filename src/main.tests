@@ -823,3 +823,35 @@ test "a client that reads slowly, or only after a silence, gets every reply" wit
     expect lab.read_to_end(count) == []
   })
 }
+
+// Sends, reads and waits at random, and takes exactly this long.
+fn Lab.dawdle(edit self, edit rng: random.Rng, time: Duration) {
+  var seconds_left = time.seconds()
+  for _ in 0..rng.below(6) {
+    if rng.chance(0.5) { @send_samples(rng.between(1, 400)) }
+    if rng.chance(0.5) { @read_some(rng.between(1, 100)) }
+    seconds = rng.between(0, seconds_left)
+    wait(Duration.from_seconds(seconds), jumps: 10)
+    seconds_left -= seconds
+  }
+
+  wait(Duration.from_seconds(seconds_left), jumps: 10)
+}
+
+// A simulated connection holds about 500 replies, so larger batches make the server's writes wait.
+fn draw_lab(edit rng: random.Rng) -> Lab {
+  var lab = Lab()
+  lab.send_samples(rng.between(1, if rng.chance(0.5) { 400 } else { 1200 }))
+  lab
+}
+
+test "however a client sends, reads and waits, it has an hour to read every reply" (seed: u32)
+    with scenarios {
+  var rng = random.new(seed)
+  with_server(() => {
+    var lab = draw_lab(edit rng)
+    lab.dawdle(edit rng, 3599s)
+    Net.shutdown(lab.socket)
+    expect lab.read_to_end(lab.sample_count) == []
+  })
+}
