@@ -46,8 +46,9 @@
   complete. A phase that's too large is refused when its turn comes.
 - A probability of 1 gives every year that's more than about 5e-13 times as likely as the likeliest.
 - Blank lines are ignored, and the last line before a close needs no line ending.
-- A client is disconnected if it stalls for a minute partway through a line, or while its replies
-  are backed up. It may send 32 MiB before it reads any.
+- A client is disconnected if it stalls for a minute partway through a line.
+- A client has an hour to read a reply, whether it's sending, reading slowly or silent. It may send
+  32 MiB before it reads any.
 - In a shutdown, a connection takes calls until its client has been silent for a tenth of a second.
   It then sends all that it owes, and a `shutting_down` line. A call that has no reply by then
   wasn't taken, and rules 7 and 10 don't cover it.

@@ -855,3 +855,12 @@ test "however a client sends, reads and waits, it has an hour to read every repl
     expect lab.read_to_end(lab.sample_count) == []
   })
 }
+
+test "a client whose replies are backed up for over an hour is cut off" with scenarios {
+  with_server(() => {
+    var lab = Lab()
+    lab.send_samples(1000)
+    wait(62m)
+    expect Net.write(lab.socket, "\n") is :closed
+  })
+}

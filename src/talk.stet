@@ -12,12 +12,16 @@ const max_line_size = 8 << 20  // The longest curve fits, with a point for every
 // A client may send this much of its batch before it reads any reply.
 const max_unread_size = 32 << 20
 
+// A client has this long to read a reply.
+const time_to_read = 1h
+
 // In a shutdown, a client that's silent for this long is taken to have sent all of its calls.
 const pause_in_shutdown = 100ms
 
 pub const options: listener.Options = listener.Options {
   idle_timeout: 1h,  // A laboratory may send each sample as it's measured.
   read_timeout: 60s,
+  write_timeout: time_to_read,
   shutdown_timeout: shutdown.time_to_exit,
   files_per_connection: 0,
   memory_per_connection: 64 << 20,  // about what the largest sequence or phase needs
