@@ -35,12 +35,22 @@ fn check_silent_client(port: net.Port) {
   client.must_receive(replies_to_samples(20_000))
 }
 
+fn check_call_long_after_bad_line(port: net.Port) {
+  var client = Client.with_samples(port, 2000)
+  client.send([`{"id":"n","call":"sample","age":NaN,"error":20}`])
+  pause(40s)
+  client.send_samples(2000, 1)
+  pause(1s)
+  client.must_receive(replies_to_samples(2000) + ["- bad_line", "closed"])
+}
+
 fn main() {
   (server, port) = harness.start_server()
   _ = tasks.all(
     () => check_steady_sender(port),
     () => check_slow_reader(port),
     () => check_silent_client(port),
+    () => check_call_long_after_bad_line(port),
   )
   if exec.stop(server, :term, 30s) is not :exited(0) { panic("the server didn't stop cleanly") }
 }

@@ -864,3 +864,67 @@ test "a client whose replies are backed up for over an hour is cut off" with sce
     expect Net.write(lab.socket, "\n") is :closed
   })
 }
+
+// Sends a sample after each of these pauses.
+fn Lab.send_samples_after(edit self, pauses: [Duration]) {
+  for pause in pauses {
+    wait(pause)
+    @send_samples(1)
+  }
+}
+
+// Runs the client's steps after a SIGTERM, and returns how long the server took to exit cleanly.
+fn during_shutdown(steps: fn()) -> Duration {
+  since = checkpoint()
+  (_, exited) = tasks.all(steps, () => {
+    send_sigterm()
+    checkpoint()
+  })
+
+  expect since.exit_codes() == [0]
+  Duration.from_ms(exited.at - since.at)
+}
+
+// These replies all fit in a simulated connection, so the server is done before the late call.
+test "a call that's too late for a shutdown gets no reply, and costs none" with scenarios {
+  pauses: List<Duration> = each([4s], [500ms] + List.filled(19, 200ms))
+  with_server(() => {
+    var lab = Lab()
+    lab.send_samples(400)
+    wait(1s)
+    _ = during_shutdown(() => {
+      lab.send_samples_after(pauses)
+      wait(1s)
+      expect lab.read_to_end(400) == ["shutting_down"]
+    })
+  })
+}
+
+test "a client that neither reads nor closes can't hold up a shutdown" with scenarios {
+  count = each(1, 20_000)
+  with_server(() => {
+    var lab = Lab()
+    lab.send_samples(count)
+    wait(1s)
+    expect during_shutdown(() => {}) <= 30s
+    Net.close(lab.socket)
+  })
+}
+
+const nan_line = `{"id":"n","call":"sample","age":NaN,"error":20}` + "\n"
+
+fn overlong_line() -> Text { " ".repeat((8 << 20) + 1) + "\n" }
+
+test "calls after a line that ends the connection are ignored, and cost no reply" with scenarios {
+  count = each(400, 2000)
+  (line, code) = each((nan_line, "bad_line"), (overlong_line(), "over_limit"))
+  pauses: List<Duration> = each([4s], [40s], List.filled(2000, 10ms))
+  with_server(() => {
+    var lab = Lab()
+    lab.send_samples(count)
+    lab.send_text(line)
+    lab.send_samples_after(pauses)
+    wait(1s)
+    expect lab.read_to_end(count) == [code]
+  })
+}
