@@ -916,6 +916,7 @@ const nan_line = `{"id":"n","call":"sample","age":NaN,"error":20}` + "\n"
 fn overlong_line() -> Text { " ".repeat((8 << 20) + 1) + "\n" }
 
 test "calls after a line that ends the connection are ignored, and cost no reply" with scenarios {
+  set_time_limit(120s)
   count = each(400, 2000)
   (line, code) = each((nan_line, "bad_line"), (overlong_line(), "over_limit"))
   pauses: List<Duration> = each([4s], [40s], List.filled(2000, 10ms))
@@ -926,5 +927,83 @@ test "calls after a line that ends the connection are ignored, and cost no reply
     lab.send_samples_after(pauses)
     wait(1s)
     expect lab.read_to_end(count) == [code]
+  })
+}
+
+type Ending = half_close | bad_line | overlong_line | stall | silence
+
+test "however a connection ends, its client has an hour to read all that it's owed" (seed: u32)
+    with scenarios {
+  var rng = random.new(seed)
+  ending = Ending.all[rng.below(Ending.all.size)]
+  with_server(() => {
+    var lab = draw_lab(edit rng)
+    count = lab.sample_count
+
+    // The server only notices a silence once it has written every reply.
+    if ending is :stall | :silence {
+      wait(1s)
+      while lab.received.size < (count - 400) * sample_reply(count).size {
+        lab.read_some(100)
+        wait(10ms)
+      }
+    }
+
+    codes: List<Text> = match ending {
+      :half_close => {
+        Net.shutdown(lab.socket)
+        []
+      }
+      :bad_line => {
+        lab.send_text(nan_line)
+        ["bad_line"]
+      }
+      :overlong_line => {
+        lab.send_text(overlong_line())
+        ["over_limit"]
+      }
+      :stall => {
+        lab.send_text(`{"id":`)
+        wait(61s)
+        ["idle"]
+      }
+      :silence => {
+        wait(3601s)
+        ["idle"]
+      }
+    }
+
+    if ending is :half_close { wait(3590s) } else { lab.dawdle(edit rng, 3590s) }
+    expect lab.read_to_end(count) == codes
+  })
+}
+
+test "whatever a client does in a shutdown, it gets its replies, and the server exits in time" (
+  seed: u32,
+) with scenarios {
+  var rng = random.new(seed)
+  is_refused = rng.chance(0.3)
+  closes = rng.chance(0.5)
+  delay = Duration.from_seconds(rng.between(1, 24))
+  with_server(() => {
+    var lab = draw_lab(edit rng)
+    count = lab.sample_count
+    if is_refused { lab.send_text(nan_line) }
+    wait(1s)
+
+    elapsed = during_shutdown(() => {
+      lab.dawdle(edit rng, delay)
+      codes = lab.read_to_end(count)
+      if is_refused {
+        expect codes == ["bad_line"]
+      } else {
+        // A later sample may have been taken too, and its reply has no code.
+        expect codes.last() == "shutting_down" and codes.count(code => code != "") == 1
+      }
+
+      if closes { Net.close(lab.socket) }
+    })
+
+    expect elapsed <= if closes { delay + 1s } else { 30s }
   })
 }
