@@ -23,7 +23,10 @@ pub fn Client.new(port: net.Port) -> Client {
   Client { socket: net.connect("127.0.0.1", port), lines: streams.LineReader.new(1 << 24) }
 }
 
-pub fn Client.send(self, calls: [Text]) { @socket.add((calls.join("\n") + "\n").bytes) }
+// A busy server may take over the usual 30 seconds to get to more of a batch of slow samples.
+pub fn Client.send(self, calls: [Text]) {
+  tasks.idle_write_timeout(3m, () => @socket.add((calls.join("\n") + "\n").bytes))
+}
 
 // Returns the next reply's id, and its kind or its refusal's code.
 pub fn Client.next(edit self) -> Text {
