@@ -27,6 +27,9 @@
 11. Rounding never loses me a year. Every year that I'd get without `round_to` is in my ranges with
     it.
 12. With no `round_to`, or with 1, my reply is just what it would be if there were no rounding.
+13. If I read within the limits, I get a whole reply to every call that was taken, whatever I send
+    afterward.
+14. No client can keep a shutdown from ending within 30 seconds.
 
 ## Other rules that a user would notice
 - Years that are equally likely are all in or all out, so a flat stretch of curve is reported whole.
@@ -49,12 +52,17 @@
 - A client is disconnected if it stalls for a minute partway through a line.
 - A client has an hour to read a reply, whether it's sending, reading slowly or silent. It may send
   32 MiB before it reads any.
+- After a refusal that ends its connection, a client has the same hour to read what it's owed, then
+  that refusal, then the end of the stream. What it sends meanwhile is ignored. The exceptions are a
+  shutdown's 30 seconds, the limits on unread input and memory, and a full server.
 - In a shutdown, a connection takes calls until its client has been silent for a tenth of a second.
   It then sends all that it owes, and a `shutting_down` line. A call that has no reply by then
   wasn't taken, and rules 7 and 10 don't cover it.
 - A shutdown allows 25 seconds of work. After that no more calls are taken, and each sequence or
   phase that's yet to be refined is refused. A client whose replies are still backed up at 30
   seconds is reset.
+- A shutdown waits for each client to close, even an idle one, since the server can't tell whether
+  it has read its replies. So one that stays open makes it take nearly all of its 30 seconds.
 - Each connection is budgeted 64 MiB, which decides how many fit. One that uses 256 MiB is reset.
 - A full server may end a connection that's silent from the start or slow partway through a line. It
   sends none of the replies that it still owes.

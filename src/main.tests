@@ -3,7 +3,7 @@ import json { Json }
 import net
 import random
 import tasks
-import server/scenarios { checkpoint, send_sigterm, wait, write_bytes }
+import server/scenarios { checkpoint, close, send_sigterm, wait, write_bytes }
 import ./model { Dated }
 import ./order { Order }
 import ./protocol { DurationRange, GroupKind }
@@ -404,14 +404,15 @@ test "a line with no id closes the connection" with scenarios {
   })
 }
 
-test "a shutdown doesn't wait for an idle client" with scenarios {
+test "a shutdown tells an idle client at once, and ends when that closes" with scenarios {
   with_server(() => {
     expect send("lab", [curve_call]) == [curve_reply]
-    since = checkpoint()
-    send_sigterm()
-    expect since.exit_codes() == [0]
-    elapsed_ms = checkpoint().at - since.at
-    expect elapsed_ms < 1000
+    elapsed = during_shutdown(() => {
+      expect send("lab", []) == [shutdown_reply, "closed"]
+      close("lab")
+    })
+
+    expect elapsed < 1s
   })
 }
 
@@ -1005,5 +1006,18 @@ test "whatever a client does in a shutdown, it gets its replies, and the server 
     })
 
     expect elapsed <= if closes { delay + 1s } else { 30s }
+  })
+}
+
+test "a refused client that never closes is cut off after its hour" with scenarios {
+  with_server(() => {
+    var lab = Lab()
+    lab.send_text(nan_line)
+    for _ in 0..62 {
+      _ = Net.write(lab.socket, "\n")
+      wait(1m)
+    }
+
+    expect Net.write(lab.socket, "\n") is :closed
   })
 }

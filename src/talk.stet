@@ -3,6 +3,7 @@ import net
 import tasks
 import server/listener { Connection, EndReason }
 import ./batch { Batch }
+import ./closing
 import ./protocol { Refusal, Reply }
 import ./refiner { Refiner }
 import ./shutdown { Shutdown }
@@ -12,16 +13,13 @@ const max_line_size = 8 << 20  // The longest curve fits, with a point for every
 // A client may send this much of its batch before it reads any reply.
 const max_unread_size = 32 << 20
 
-// A client has this long to read a reply.
-const time_to_read = 1h
-
 // In a shutdown, a client that's silent for this long is taken to have sent all of its calls.
 const pause_in_shutdown = 100ms
 
 pub const options: listener.Options = listener.Options {
   idle_timeout: 1h,  // A laboratory may send each sample as it's measured.
   read_timeout: 60s,
-  write_timeout: time_to_read,
+  write_timeout: closing.time_to_read,
   shutdown_timeout: shutdown.time_to_exit,
   files_per_connection: 0,
   memory_per_connection: 64 << 20,  // about what the largest sequence or phase needs
@@ -32,6 +30,8 @@ pub fn handle_connection(edit connection: Connection) {
   with Refiner = refiner.new(), Shutdown = shutdown.new() {
     tasks.cancel_when(() => serve_batch(edit connection), () => answer_groups())
   }
+
+  closing.wait_for_client(edit connection)
 }
 
 // Refines groups until a shutdown runs out of time, and then refuses them.
@@ -43,19 +43,18 @@ fn answer_groups() {
 // However the calls end, a client that can still be reached gets the replies that it's owed.
 fn serve_batch(edit connection: Connection) {
   var calls = Batch()
-  refusal = answer_calls(edit connection, edit calls) catch reason {
+  refusal: Refusal? = answer_calls(edit connection, edit calls) catch reason {
     match reason {
-      :closed | :idle | :draining | :too_long => finish(edit connection, edit calls)
-      :full | :aborted | :stopped(_) => {}
+      :closed | :idle | :draining | :too_long => refusal_for(reason)
+      :full | :aborted | :stopped(_) => {
+        connection.mark_idle()  // Otherwise the listener would reset it, and send no goodbye.
+        fail reason
+      }
     }
-
-    // A shutdown may cancel an idle connection, so it's never marked as one before its last reply.
-    connection.mark_idle()
-    fail reason
   }
 
   finish(edit connection, edit calls)
-  send(edit connection, protocol.goodbye(refusal))
+  if refusal is some(last) { send(edit connection, protocol.goodbye(last)) }
 }
 
 // Answers calls until the input ends, or returns the reason to stop at a line. A line that isn't a
@@ -117,15 +116,18 @@ fn send(edit connection: Connection, reply: Reply) {
   connection.send_while_reading(reply.line(), max_unread_size)
 }
 
-// The listener calls this whenever a connection ends, unless handle_connection returned normally.
+// The listener calls this for a connection that it turns away or ends itself.
 pub fn send_goodbye(socket: net.Conn, reason: EndReason) {
-  refusal = match reason {
+  refusal = refusal_for(reason) else return
+  _ = Net.write(socket, protocol.goodbye(refusal).line())
+}
+
+fn refusal_for(reason: EndReason) -> Refusal? {
+  match reason {
     :full => Refusal { code: :server_full, message: "try again later" }
     :too_long => Refusal { code: :over_limit, message: "a line may have {max_line_size} bytes" }
     :draining => Refusal { code: :shutting_down, message: "the server is shutting down" }
     :idle => Refusal { code: :idle, message: "the connection was silent for too long" }
-    :stopped(_) | :closed | :aborted => return
+    :stopped(_) | :closed | :aborted => none
   }
-
-  _ = Net.write(socket, protocol.goodbye(refusal).line())
 }

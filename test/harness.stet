@@ -28,9 +28,14 @@ pub fn Client.send(self, calls: [Text]) {
   tasks.idle_write_timeout(3m, () => @socket.add((calls.join("\n") + "\n").bytes))
 }
 
-// Returns the next reply's id, and its kind or its refusal's code.
+// Returns the next reply's id, and its kind or its refusal's code. At the end of the stream it
+// closes the connection, since a shutdown waits for that.
 pub fn Client.next(edit self) -> Text {
-  if not @socket.next_line(edit @lines) { return "closed" }
+  if not @socket.next_line(edit @lines) {
+    Net.close(@socket)
+    return "closed"
+  }
+
   reply = json.parse(@lines.line())
   kind = reply.at("code").opt_text() else reply.at("reply").text()
   "{reply.at("id").opt_text() else "-"} {kind}"
