@@ -35,13 +35,32 @@ fn check_silent_client(port: net.Port) {
   client.must_receive(replies_to_samples(20_000))
 }
 
+const nan_line = `{"id":"n","call":"sample","age":NaN,"error":20}`
+
 fn check_call_long_after_bad_line(port: net.Port) {
   var client = Client.with_samples(port, 2000)
-  client.send([`{"id":"n","call":"sample","age":NaN,"error":20}`])
+  client.send([nan_line])
   pause(40s)
   client.send_samples(2000, 1)
   pause(1s)
   client.must_receive(replies_to_samples(2000) + ["- bad_line", "closed"])
+}
+
+// Linux gives up on a closed socket's output after about six minutes, which no simulation shows.
+// So this tries each way for the server to finish before a client that can send no more has read.
+fn check_half_closes(port: net.Port) {
+  endings: List<(Text, List<Text>)> = [
+    ("", []),
+    (nan_line, ["- bad_line"]),
+    (" ".repeat((8 << 20) + 1), ["- over_limit"]),
+  ]
+  _ = tasks.map(endings, ((last_line, refusals)) => {
+    var client = Client.with_samples(port, 2000)
+    client.send([last_line])
+    Net.shutdown(client.socket)
+    pause(8m)
+    client.must_receive(replies_to_samples(2000) + refusals + ["closed"])
+  })
 }
 
 fn main() {
@@ -51,6 +70,7 @@ fn main() {
     () => check_slow_reader(port),
     () => check_silent_client(port),
     () => check_call_long_after_bad_line(port),
+    () => check_half_closes(port),
   )
   if exec.stop(server, :term, 30s) is not :exited(0) { panic("the server didn't stop cleanly") }
 }
