@@ -1,7 +1,8 @@
 // Ends a connection without losing the replies that its client has yet to read.
 //
 // A reply that has been written may still be in either system's buffers. If the socket were closed,
-// the client's next call would cause a reset, which can discard them.
+// the client's next call would cause a reset, which can discard them. Even without one, the
+// system gives up on a closed socket's output within minutes.
 import net
 import tasks
 import server/listener { Connection }
@@ -9,16 +10,35 @@ import server/listener { Connection }
 // A client has this long to read a reply.
 pub const time_to_read = 1h
 
+// Nothing wakes a task when its output has been delivered, so it looks this often.
+const check_interval = 100ms
+
 const chunk_size = 64 << 10
 
-// Call this after the last reply. It ends the stream, and ignores the client's input until that
-// ends too, or until the time to read or a shutdown's time is up.
+// Call this after the last reply. It ends the stream, and ignores any more input. It returns once
+// the client has closed and its system has every reply, or when its time or a shutdown's is up.
 pub fn wait_for_client(edit connection: Connection) {
   Net.shutdown(connection.socket)
-  tasks.limit_waits(time_to_read, () => wait_for_close(edit connection))
+  tasks.limit_waits(time_to_read, () => {
+    wait_for_delivery(connection.socket)
+    wait_for_close(edit connection)
+  })
 
   // A shutdown cancels an idle connection at once, so it isn't marked as one before now.
   connection.mark_idle()
+}
+
+fn wait_for_delivery(socket: net.Conn) {
+  while Net.unacked_bytes(socket) > 0 and Net.peek(socket) is not :broken {
+    var ignored = List<u8>()
+    match tasks.limit_waits(check_interval, () => Net.read(socket, edit ignored, chunk_size)) {
+      :ok(_) | :timed_out => {}
+
+      // This client can't cause a reset, and the system keeps trying for longer than a shutdown.
+      :closed => if listener.is_stopping() or tasks.sleep(check_interval) is not :woke { return }
+      :canceled | :malformed => return
+    }
+  }
 }
 
 fn wait_for_close(edit connection: Connection) {
