@@ -65,4 +65,5 @@
   it has read its replies. So one that stays open makes it take nearly all of its 30 seconds.
 - Each connection is budgeted 64 MiB, which decides how many fit. One that uses 256 MiB is reset.
 - A full server may end a connection that's silent from the start or slow partway through a line. It
-  sends none of the replies that it still owes.
+  sends none of the replies that it still owes. It may also close one that has ended, once the
+  client's system has every reply and it has been nearly silent for five seconds.

@@ -21,6 +21,9 @@ pub fn wait_for_client(edit connection: Connection) {
   Net.shutdown(connection.socket)
   tasks.limit_waits(time_to_read, () => {
     wait_for_delivery(connection.socket)
+
+    // A client that has been sent everything mustn't keep a newcomer out of a full server.
+    connection.evict_when_full = :any_idle
     wait_for_close(edit connection)
   })
 

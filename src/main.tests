@@ -1021,3 +1021,32 @@ test "a refused client that never closes is cut off after its hour" with scenari
     expect Net.write(lab.socket, "\n") is :closed
   })
 }
+
+fn serve_one_at_a_time() -> u8 {
+  _ = listener.serve(
+    "127.0.0.1",
+    scenarios.port,
+    listener.Options { ..talk.options, max_connections: 1 },
+    _ => {},
+    connection => talk.handle_connection(edit connection),
+    talk.send_goodbye,
+  )
+  0
+}
+
+test "a full server takes a refused client's place, once its replies are delivered" with scenarios {
+  scenarios.run(serve_one_at_a_time, () => {
+    wait(1s)
+    var lab = Lab()
+    lab.send_samples(1000)
+    lab.send_text(nan_line)
+    wait(10m)
+    expect send("early", [curve_call])[0].contains(`"code":"server_full"`)
+
+    // It reads everything, but doesn't close.
+    expect lab.read_to_end(1000) == ["bad_line"]
+    wait(15s)
+    expect send("late", [curve_call]) == [curve_reply]
+    Net.close(lab.socket)
+  })
+}
