@@ -348,6 +348,58 @@ test "a phase is rounded beyond its window, but not beyond the curve or its span
   })
 }
 
+fn straight_between(youngest: Int, oldest: Int) -> Text {
+  json.encode([(youngest, youngest, 10), (oldest, oldest, 10)])
+}
+
+// Returns the reply to a phase of "0", "1" and so on, whose samples repeat these three
+// measurements. None of the samples is flagged by itself.
+fn phase_between(youngest: Int, oldest: Int, call: Str, count: Size = 3) -> Heard {
+  measurements: List<Dated> = [(1062, 30), (1031, 25), (987, 20)]
+  samples = List.filled_by(count, at => {
+    (age, error) = measurements[at % 3]
+    sample_call("{at}", age, error)
+  })
+
+  replies = replies_on("{youngest}-{oldest}", straight_between(youngest, oldest), samples + [call])
+  close("{youngest}-{oldest}")
+  expect replies[..count].all(reply => reply.reply == "sample" and reply.off_curve == [])
+  replies[count]
+}
+
+fn Heard.summary(self) -> Text {
+  "{@off_curve.join(",")}: start {years_in(@start)}, end {years_in(@end)}"
+}
+
+test "a phase is flagged if its start or end is still likely where the curve stops" with scenarios {
+  call = phase_call("p", "samples", ["0", "1", "2"])
+  with_server(() => {
+    expect phase_between(0, 1200, call).summary() == "old: start [(1011, 1188)], end [(657, 1046)]"
+    expect phase_between(800, 2000, call).summary()
+      == "young: start [(991, 1420)], end [(827, 1031)]"
+    expect phase_between(800, 1200, call).summary()
+      == "young,old: start [(1008, 1184)], end [(837, 1034)]"
+
+    narrow = phase_between(0, 1200, with_round_to(with_probability(call, "0.683"), "10"))
+    expect narrow.off_curve == ["old"] and years_in(narrow.start) == [(1020, 1130)]
+
+    ordered = phase_between(0, 1200, phase_call("p", "deepest_first", ["0", "1", "2"]))
+    expect ordered.off_curve == ["old"] and years_in(ordered.start) == [(1023, 1194)]
+  })
+}
+
+test "a phase is flagged at 1/59 as likely, but not at 1/131 or with more samples" with scenarios {
+  call = phase_call("p", "samples", ["0", "1", "2"])
+  with_server(() => {
+    expect phase_between(0, 1700, call).off_curve == ["old"]
+    expect phase_between(0, 2000, call).off_curve == []
+
+    ids = List.filled_by(12, at => "{at}")
+    twelve = phase_between(0, 1200, phase_call("p", "samples", ids), count: 12)
+    expect twelve.off_curve == [] and years_in(twelve.start) == [(1012, 1103)]
+  })
+}
+
 test "a call with a bad round_to is refused, and spoils a sequence that names it" with scenarios {
   round_to = each("0", "2", "-5", "100", "2.5", `"10"`, "null")
   with_server(() => {
