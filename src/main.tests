@@ -685,9 +685,9 @@ fn Heard.expect_sequence(self, curve: [Dated], dated: [Dated], wanted: F64) {
 
 fn Heard.expect_phase(self, curve: [Dated], dated: [Dated], is_ordered: Bool, wanted: F64) {
   expect @reply == "phase"
-  expect @off_curve == model.phase_flags(curve, dated, @start + @end)
 
   expected = model.in_phase(curve, dated, is_ordered)
+  expect @off_curve == model.phase_flags(curve, dated, expected, @start + @end)
   model.expect_likeliest(@start, expected.start, wanted)
   model.expect_likeliest(@end, expected.end, wanted)
   model.expect_likeliest(@durations(), expected.duration, wanted)

@@ -202,11 +202,15 @@ pub fn flags(curve: [Dated], sample: Dated, ranges: [Range], pushed: [Text]) -> 
 }
 
 // `ranges` has those of the start and the end.
-pub fn phase_flags(curve: [Dated], samples: [Dated], ranges: [Range]) -> List<Text> {
+pub fn phase_flags(curve: [Dated], samples: [Dated], phase: Phase, ranges: [Range]) -> List<Text> {
   (youngest, oldest) = window(curve, samples)
   reaching = ranges + [Range { youngest, oldest, probability: 0 }]
+  var cut_short = List<Text>()
+  if phase.end.all(other => phase.end[0] >= other / 100) { cut_short.push("young") }
+  if phase.start.all(other => phase.start[curve.size - 1] >= other / 100) { cut_short.push("old") }
+
   ends: List<Text> = ["young", "old"]
-  ends.filter(end => samples.any(sample => flags(curve, sample, reaching, []).has(end)))
+  ends.filter(end => samples.any(sample => flags(curve, sample, reaching, cut_short).has(end)))
 }
 
 fn is_well_older(first: Dated, second: Dated) -> Bool {

@@ -56,7 +56,7 @@ pub fn refine(calibration: Curve, samples: [Measurement], order: Order, wanted: 
     wanted,
     start.size + end.size + duration.size,
   )
-  off_curve = flags(calibration, samples, window, start + end)
+  off_curve = flags(calibration, samples, window, sums, start + end)
   Phase { window, start, end, duration, samples: refined, off_curve }
 }
 
@@ -135,9 +135,15 @@ fn window_of(plausible: [List<Range>]) -> Span {
 }
 
 // `reported` has the ranges of the start and the end.
-fn flags(calibration: Curve, samples: [Measurement], window: Span, reported: [Range]) -> List<End> {
+fn flags(
+  calibration: Curve,
+  samples: [Measurement],
+  window: Span,
+  sums: Sums,
+  reported: [Range],
+) -> List<End> {
   require samples.size > 0
-  claim are_flags(result, calibration, samples, window, reported)
+  claim are_flags(result, calibration, samples, window, sums, reported)
 
   reached = End.all.filter(end => match end {
     :young => window.youngest <= calibration.youngest

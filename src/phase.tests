@@ -1,5 +1,7 @@
+import random
 import ./curve { Point }
 import ./model { Dated }
+import ./ranges { Probability }
 
 fn straight_curve() -> Curve { Curve([(0, 0.0, 10.0), (2000, 2000.0, 10.0)]) }
 
@@ -75,6 +77,25 @@ test "a phase is flagged for its window alone, or for one measurement alone" {
   ])
   expect refine(hook, measured(others + [(side * 505, 10)]), :unknown, 0.1).off_curve == [end]
   expect refine(hook, measured(List.filled(3, (side * 505, 10))), :unknown, 0.1).off_curve == []
+}
+
+fn straight_between(youngest: Int, oldest: Int) -> Curve {
+  Curve([(youngest, F64(youngest), 0.0), (oldest, F64(oldest), 0.0)])
+}
+
+// A phase of three samples has up to about a tenth of its start beyond an end that isn't flagged.
+test "if a longer curve would put a fifth of the start or end beyond mine, I'm told" (seed: u32) {
+  var rng = random.new(seed)
+  order = each(Order.all)
+  samples = List.filled_by(rng.between(3, 5), at => (rng.between(0, 4) - 2 * at, rng.between(2, 4)))
+  youngest = -rng.between(20, 60)
+  oldest = rng.between(20, 60)
+  wanted = Probability.units(rng.between(1, 999) * 1000)
+
+  short = refine(straight_between(youngest, oldest), measured(samples), order, wanted)
+  long = refine(straight_between(-600, 600), measured(samples), order, 0.8)
+  expect long.start.all(range => range.oldest <= oldest) or short.off_curve.has(:old)
+  expect long.end.all(range => range.youngest >= youngest) or short.off_curve.has(:young)
 }
 
 test "only a stated order can be impossible" {

@@ -44,12 +44,12 @@ pub spec fn Phase.is_answer_to(
       wanted,
     )
     and @is_well_formed(calibration, wanted)
-    and are_flags(@off_curve, calibration, samples, @window, @start + @end)
     and @start.size + @end.size + @duration.size + @samples.sum(sample => sample.ranges.size)
       <= 100_000
 }
 
-// Whether each list has the likeliest years of its own sum, and each sample has its own agreement.
+// Whether each list has the likeliest years of its own sum, each sample has its own agreement, and
+// the flags are those of these sums.
 spec fn Phase.is_from(
   self,
   sums: Sums,
@@ -61,6 +61,7 @@ spec fn Phase.is_from(
     and @end == sums.end.likeliest(wanted)
     and @duration == sums.duration.likeliest(wanted)
     and are_refined(@samples, sums.samples, calibration, samples, wanted)
+    and are_flags(@off_curve, calibration, samples, @window, sums, @start + @end)
 }
 
 spec fn are_refined(
@@ -93,12 +94,15 @@ spec fn are_flags(
   calibration: Curve,
   samples: [Measurement],
   window: Span,
+  sums: Sums,
   reported: [Range],
 ) -> Bool {
   every end: End {
     flagged.has(end)
       == ((end is :young and window.youngest <= calibration.youngest)
         or (end is :old and window.oldest >= calibration.oldest())
+        or (end is :young and sums.end.is_near_peak(calibration.youngest))
+        or (end is :old and sums.start.is_near_peak(calibration.oldest()))
         or dating.reaches(reported, calibration, end)
         or any sample in samples { calibration.may_lie_beyond(end, sample) })
   }

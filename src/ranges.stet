@@ -114,6 +114,13 @@ pub spec fn Distribution.is_within(self, youngest: Int, oldest: Int) -> Bool {
   youngest <= @youngest and @youngest + @weights.size - 1 <= oldest
 }
 
+// Whether it has this year, and no other is over 100 times as likely.
+pub spec fn Distribution.is_near_peak(self, year: Int) -> Bool {
+  any at, weight in @weights {
+    @youngest + at == year and every other in @weights { other <= 100 * weight }
+  }
+}
+
 // What a client can check of any ranges: they're from `youngest` to `oldest`, each is apart from
 // the others, and their stated probabilities add up to what was wanted.
 pub spec fn are_well_formed(ranges: [Range], youngest: Int, oldest: Int, wanted: Wanted) -> Bool {
