@@ -30,6 +30,7 @@
 13. If I read within the limits, I get a whole reply to every call that was taken, whatever I send
     afterward.
 14. No client can keep a shutdown from ending within 30 seconds.
+15. If my phase's start or end is still likely at the curve's end, I'm told.
 
 ## Other rules that a user would notice
 - Years that are equally likely are all in or all out, so a flat stretch of curve is reported whole.

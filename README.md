@@ -118,6 +118,9 @@ With the curve `[[0,0,10],[2000,2000,10]]` and samples of 1062±30, 1031±25 and
 - `off_curve` is for the whole phase. An end of the curve is flagged if the window or a range of
   `start` or `end` reaches it, or unless every measurement is more than four standard deviations
   short of it.
+- The old end is also flagged if that year is at least 1/100 as likely as the start's likeliest, and
+  the young end if it's at least 1/100 as likely as the end's likeliest. The curve has then cut the
+  phase short, and its ranges look surer than they are. That's so for any `probability`.
 
 ### Rounding
 Reports round ranges outward. With `"round_to":10`, 999-1125 becomes 990-1130, and with 5 it becomes
@@ -191,7 +194,7 @@ late or slowly can lose replies,** as REVIEWS.md shows, so read them while you s
 | A group is dated from just the samples that it names, whichever call came first. With `deepest_first`, they go into its sums in the stated order. | That the sums obey that order, so that no sample is older than the one below it. |
 | Each sample of a sequence gets its own ranges and agreement, under its own id. | The same for a phase. |
 | In a phase with `samples`, the order in which they're named changes only the order in which they're listed. | |
-| A phase's window is as described above. An end of the curve is flagged exactly when the window reaches it, a range of `start` or `end` does before rounding, or a measurement is at most four standard deviations short of its age. | |
+| A phase's window is as described above. An end of the curve is flagged exactly when the window reaches it, a range of `start` or `end` does before rounding, a measurement is at most four standard deviations short of its age, or that year is at least 1/100 as likely as the likeliest of the start (for the old end) or of the end (for the young). | |
 | A phase that's too large, or has too many ranges in its reply, never gets ranges. One that's too large, or has no stated order, is never called impossible. | How long the largest takes. |
 | A group with `deepest_first` only gets ranges if its order fits its samples' 99.99% ranges on the curve, and is only called impossible if it doesn't. | Which sample the message blames. |
 | Apart from an impossible order or a shutdown, a well-formed group with a new id is only refused if it repeats a name, names a call that isn't a dated sample, is over a limit, or still lacks a sample when the server stops waiting. | Which calls are well formed, and which groups a shutdown refuses. That the server waits until the connection ends, and that too many ranges are always refused. |

@@ -145,9 +145,10 @@ fn flags(
   require samples.size > 0
   claim are_flags(result, calibration, samples, window, sums, reported)
 
+  // The ranges shrink to fit a short curve, so they may stop before an end that's still likely.
   reached = End.all.filter(end => match end {
-    :young => window.youngest <= calibration.youngest
-    :old => window.oldest >= calibration.oldest()
+    :young => window.youngest <= calibration.youngest or sums.end.is_likely(calibration.youngest)
+    :old => window.oldest >= calibration.oldest() or sums.start.is_likely(calibration.oldest())
   })
 
   End.all.filter(

@@ -91,6 +91,15 @@ pub fn Distribution.likeliest(self, wanted: Wanted) -> List<Range> {
   ranges
 }
 
+// Whether the year is at least 1/100 as likely as the likeliest.
+pub fn Distribution.is_likely(self, year: Year) -> Bool {
+  claim result == @is_near_peak(year)
+
+  weight = @weights.get(year - @youngest) else return false
+  peak = @weights.max() else panic("it has that year")
+  100 * weight >= peak
+}
+
 // Compares a sample's own probabilities with its refined ones. It's 100 if they're the same.
 pub fn agreement(own: Distribution, refined: Distribution) -> Agreement {
   Agreement.from_float(100 * overlap(own, refined) / overlap(own, own), :half_up)
