@@ -90,6 +90,18 @@ A refusal looks like `{"reply":"refused","id":"seed","code":"no_curve","message"
 
 A client may close its sending side when it's done, and read the rest of its replies.
 
+### Send your whole curve
+The server can't see past the curve that you send, and shares all of the probability among its
+years. So **send the whole curve, and not just the part near your samples.**
+
+An empty `off_curve` only says that nothing points past the ends of what you sent. It can't promise
+that the ranges would be the same on a longer curve:
+- The curve may turn back beyond its end, and fit the sample again. On `[[0,0,5],[300,300,5]]`,
+  200±10 gets 178-222 with 0.955899 and no flag. On the curve in the first example, which goes on
+  from there, those years hold 0.318633, and there are two more peaks.
+- A small phase's start and end have long tails. The three samples below have no flag on a curve
+  that ends at 2000, where their start is 991-1545. On the same line out to 55,000, it's 986-1788.
+
 ### Phases
 **Choose a phase when the samples come from one stretch of activity,** or when you want to know when
 it began and ended, even if you know their order. A sequence supposes that its samples could be

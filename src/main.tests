@@ -83,6 +83,18 @@ test "a sample that runs off the curve is flagged, and one that misses it has no
   })
 }
 
+test "a curve that stops before a sample's other peaks can't flag them" with scenarios {
+  with_server(() => {
+    calls: List<Text> = [sample_call("a", 200, 10)]
+    short = replies_on("short", "[[0,0,5],[300,300,5]]", calls)[0]
+    expect short.ranges == [Range { youngest: 178, oldest: 222, probability: 0.955899 }]
+    expect short.off_curve == []
+
+    whole = replies_on("whole", "[[0,0,5],[300,300,5],[500,100,5],[900,500,5]]", calls)[0]
+    expect whole.ranges[0] == Range { youngest: 178, oldest: 222, probability: 0.318633 }
+  })
+}
+
 test "a sample that's very far from both of the years beside it is still answered" with scenarios {
   with_server(() => {
     expect send("lab", [
