@@ -1,12 +1,7 @@
 # Notes
 
 ## Open questions
-- **What should be printed where rounding would make two ranges meet?** The ticket rounds every end,
-  but 178-222 and 228-272 would then overlap, and merging them would join two peaks. Rules 1, 3 and
-  8 outrank it, so the two ends that face each other aren't rounded: 170-222 and 228-280.
-- **And where it would leave the curve?** By rule 1, a range stops at the curve's end, even if that
-  isn't a multiple. A duration likewise stops at the curve's span, since no two years of the curve
-  are further apart.
+None.
 
 ## Rules that must always hold
 1. My ranges are whole years of my curve, and never overlap.
