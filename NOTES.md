@@ -46,9 +46,8 @@ None.
 - A probability of 1 gives every year that's more than about 5e-13 times as likely as the likeliest.
 - Blank lines are ignored, and the last line before a close needs no line ending.
 - A client is disconnected if it stalls for a minute partway through a line.
-- A client has an hour to read a reply, whether it's sending, reading slowly or silent. It may send
-  32 MiB before it reads any.
-- After a refusal that ends its connection, a client has the same hour to read what it's owed, then
+- A client may send 32 MiB before it reads any reply.
+- After a refusal that ends its connection, a client has an hour to read what it's owed, then
   that refusal, then the end of the stream. What it sends meanwhile is ignored. The exceptions are a
   shutdown's 30 seconds, the limits on unread input and memory, and a full server.
 - In a shutdown, a connection takes calls until its client has been silent for a tenth of a second.

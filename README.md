@@ -88,7 +88,10 @@ A refusal looks like `{"reply":"refused","id":"seed","code":"no_curve","message"
 | `over_limit` | A phase is too large, a group has too many ranges, or the connection's groups name too many samples. For a line that's too long or a call too many, it has no id and ends the connection. |
 | `bad_line`, `idle`, `shutting_down`, `server_full` | These have no id, and end the connection. A bad line is one that isn't a JSON object with a valid id. |
 
-A client may close its sending side when it's done, and read the rest of its replies.
+A client may close its sending side when it's done, and read the rest of its replies. It has an hour
+to read each one, whether it's sending, reading slowly or silent, and may then be cut off. The same
+goes for a refusal that ends the connection. In a shutdown, it has just under 30 seconds. Close the
+connection at the end of the stream, since the server waits for that.
 
 ### Send your whole curve
 The server can't see past the curve that you send, and shares all of the probability among its
@@ -191,8 +194,9 @@ against a sum over every choice of years.
 **The connection** reads and writes JSON, passes groups to a helper thread and sends the replies.
 Generated batches on two connections at once are compared with the model, reply by reply. Others are
 sent with and without `round_to`, and may differ only by the model's rounding. Others again are
-interrupted by a shutdown, and have to get a reply to each call that was taken. **A client that reads
-late or slowly can lose replies,** as REVIEWS.md shows, so read them while you send.
+interrupted by a shutdown, and have to get a reply to each call that was taken. Generated clients
+also send, read and wait at random for up to an hour, before and after their connection ends, and
+have to get every reply. That hour is simulated. On real sockets, the scripts wait up to 8 minutes.
 
 | Proved | Only tested |
 |-|-|
@@ -211,7 +215,7 @@ late or slowly can lose replies,** as REVIEWS.md shows, so read them while you s
 | A group with `deepest_first` only gets ranges if its order fits its samples' 99.99% ranges on the curve, and is only called impossible if it doesn't. | Which sample the message blames. |
 | Apart from an impossible order or a shutdown, a well-formed group with a new id is only refused if it repeats a name, names a call that isn't a dated sample, is over a limit, or still lacks a sample when the server stops waiting. | Which calls are well formed, and which groups a shutdown refuses. That the server waits until the connection ends, and that too many ranges are always refused. |
 | A group stops waiting as soon as all of its samples are dated, or a call that it names is refused or isn't a sample. | That complete groups are then refined, in order. |
-| Each call is given or owed exactly one reply, which has its id. A call that repeats an id changes nothing. | That each reply is delivered, once. |
+| Each call is given or owed exactly one reply, which has its id. A call that repeats an id changes nothing. | That each reply is delivered, once, even to a client that reads late or goes on sending. That a shutdown ends within 30 seconds. |
 
 The proofs cover calls that return. They don't rule out a panic, which would reset that connection:
 indexes and arithmetic that the compiler can't prove safe are checked at run time, and so is the
@@ -221,7 +225,8 @@ floating point. A test tries the most extreme numbers that a client may send.
 In src/, `curve`, `dating`, `ranges`, `order`, `sequence` and `phase` are the mathematics. A phase's
 probabilities come from `phase_sums` and `bounds`, in the numbers of `wide`. `rounding` widens the
 ranges for a reply. `protocol` has the messages, `batch` has one connection's calls and the rules
-for answering them, and `group` is a sequence or a phase that's complete. Only three modules ever
-wait: `talk` runs a connection, `refiner` works on its groups in the background, and `shutdown`
-watches for SIGTERM. The files that end in `_spec` define the terms that the claims use, and
-model.tests is the plain model. The scripts in test/ try the built server at its limits.
+for answering them, and `group` is a sequence or a phase that's complete. Only four modules ever
+wait: `talk` runs a connection, `refiner` works on its groups in the background, `shutdown` watches
+for SIGTERM, and `closing` keeps a connection open until its client is done. The files that end in
+`_spec` define the terms that the claims use, and model.tests is the plain model. The scripts in
+test/ try the built server at its limits. The one in slow/ takes 8 minutes, so it's run by hand.
