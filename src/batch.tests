@@ -1,9 +1,10 @@
 import ./curve { Age, SampleError }
 import ./protocol { CurveRequest, Names, PhaseNames }
+import /test/curves { straight }
 
 fn with_curve() -> Batch {
   var batch = Batch()
-  request = CurveRequest { points: [(0, 0.0, 0.0), (100, 100.0, 0.0)] }
+  request = CurveRequest { points: straight(0, 100) }
   _ = batch.receive(Call { id: "curve", content: :valid(:curve(request)) })
   batch
 }

@@ -1,3 +1,5 @@
+import /test/curves { straight }
+
 test "the years between two points are on a straight line" {
   curve = Curve([(10, 100.0, 8.0), (14, 120.0, 4.0), (15, 90.0, 0.0)])
   expect (curve.youngest, curve.oldest()) == (10, 15)
@@ -19,7 +21,7 @@ test "a curve needs two points, no year twice, and a span within the limit" {
 }
 
 test "a sample runs off an end from four standard deviations short of it" {
-  curve = Curve([(0, 0.0, 3.0), (1000, 1000.0, 3.0)])
+  curve = Curve(straight(0, 1000, error: 3))
   expect curve.ends_run_off(Measurement { age: each(-500.0, 0.0, 20.0), error: 4.0 }) == [:young]
   expect curve.ends_run_off(Measurement { age: each(20.1, 979.9), error: 4.0 }) == []
   expect curve.ends_run_off(Measurement { age: each(980.0, 5000.0), error: 4.0 }) == [:old]
@@ -34,7 +36,7 @@ test "a sample that fits a dip below the young end may also lie beyond that end"
 }
 
 test "a sample misses the curve once it's over four standard deviations beyond" {
-  curve = Curve([(0, 0.0, 3.0), (1000, 1000.0, 3.0)])
+  curve = Curve(straight(0, 1000, error: 3))
   expect curve.end_missed(Measurement { age: -20.1, error: 4.0 }) == :young
   expect curve.end_missed(Measurement { age: each(-20.0, 500.0, 1020.0), error: 4.0 }) is none
   expect curve.end_missed(Measurement { age: 1020.1, error: 4.0 }) == :old

@@ -1,21 +1,20 @@
 import random
-import ./curve { Point, Year }
+import ./curve { Point }
+import ./helpers { years_of }
+import /test/curves { straight, zigzag }
+
+fn sequence_on(points: [Point], members: [Member], wanted: Wanted) -> Group {
+  Group { id: "s", kind: :sequence, curve: Frozen.of(Curve(points)), members, wanted }
+}
 
 test "a group may have 100,000 ranges, and is refused as over the limit with more" {
   // Each sample fits every other year, which makes 1,000 ranges.
-  zigzag = Curve(List<Point>.filled_by(2000, year => (year, F64(year % 2 * 1000), 0.0)))
   measurement = Measurement { age: 0.0, error: 10.0 }
   members = List.filled_by(101, at => Member { id: "{at}", measurement })
-  group = Group { id: "s", kind: :sequence, curve: Frozen.of(zigzag), members, wanted: 0.954 }
+  group = sequence_on(zigzag(2000), members, 0.954)
 
   expect Group { ..group, members: members[..100] }.refine().answer is :sequence(_)
   expect group.refine() == protocol.refuse("s", :over_limit, "a sequence may have 100000 ranges")
-}
-
-// Refines the members on a curve whose ages are its years, from `-reach` to `reach`.
-fn on_straight_curve(reach: Year, members: [Member], wanted: Wanted) -> Answer {
-  straight = Curve([(-reach, F64(-reach), 2.0), (reach, F64(reach), 2.0)])
-  Group { id: "s", kind: :sequence, curve: Frozen.of(straight), members, wanted }.refine().answer
 }
 
 const probabilities_asked: List<Wanted> = [0.1, 0.683, 0.954]
@@ -34,8 +33,10 @@ test "a member that isn't flagged would gain no years from a longer curve" (seed
   // In order, the samples only spread each other out. Otherwise they drag each other along.
   if each(true, false) { members.sort_by(member => -member.measurement.age) }
   wanted = probabilities_asked[rng.below(probabilities_asked.size)]
-  :sequence(short) = on_straight_curve(100, members, wanted) else panic("the order is possible")
-  :sequence(long) = on_straight_curve(200, members, 0.999) else panic("the order is possible")
+  :sequence(short) = sequence_on(straight(-100, 100, error: 2), members, wanted).refine().answer
+    else panic("the order is possible")
+  :sequence(long) = sequence_on(straight(-200, 200, error: 2), members, 0.999).refine().answer
+    else panic("the order is possible")
   for at, date in short.samples {
     for range in long.samples[at].ranges {
       expect range.youngest >= -100 or date.off_curve.has(:young)
@@ -48,15 +49,14 @@ test "a member that isn't flagged would gain no years from a longer curve" (seed
 }
 
 test "samples that are out of order get a low agreement, and are still refined" {
-  straight = Curve([(0, 0.0, 10.0), (2000, 2000.0, 10.0)])
   members = [(1100.0, 30.0), (1190.0, 25.0), (1010.0, 30.0)].map(((age, error)) => {
     Member { id: "{age}", measurement: Measurement { age, error } }
   })
 
-  group = Group { id: "s", kind: :sequence, curve: Frozen.of(straight), members, wanted: 0.954 }
+  group = sequence_on(straight(0, 2000, error: 10), members, 0.954)
   :sequence(dates) = group.refine().answer else panic("the order is possible")
   expect dates.samples.map(date => date.agreement) == [33.8, 49.2, 100.0]
-  expect dates.samples.flat_map(date => date.ranges.map(range => (range.youngest, range.oldest)))
+  expect dates.samples.flat_map(date => years_of(date.ranges))
     == [(1117, 1204), (1104, 1188), (947, 1073)]
 }
 

@@ -1,7 +1,8 @@
 import random
-import ./curve { Point }
+import ./helpers { measurements_of, points_of, years_of }
 import ./model { Dated }
 import ./ranges { Wanted }
+import /test/curves { straight }
 
 const probabilities_asked: List<Wanted> = [0.1, 0.683, 0.954, 0.9999]
 
@@ -12,10 +13,8 @@ fn expect_same(found: Distribution, probabilities: [F64]) {
 }
 
 fn expect_modeled(curve: [Dated], samples: [Dated], order: Order, expected: model.Phase) {
-  points = List<Point>.filled_by(curve.size, year => (year, F64(curve[year].0), F64(curve[year].1)))
-  measurements = samples.map(((age, error)) => Measurement { age: F64(age), error: F64(error) })
   (youngest, oldest) = model.window(curve, samples)
-  sums = add_up(Curve(points), measurements, order, Span { youngest, oldest })
+  sums = add_up(Curve(points_of(curve)), measurements_of(samples), order, Span { youngest, oldest })
 
   expect_same(sums.start, expected.start)
   expect_same(sums.end, expected.end)
@@ -45,32 +44,30 @@ test "a larger phase on a wiggly curve matches the model" (seed: u32) {
   expect_modeled(curve, samples, order, model.in_phase(curve, samples, order is :deepest_first))
 }
 
-fn years_of(found: Distribution) -> List<(Int, Int)> {
-  found.likeliest(0.954).map(range => (range.youngest, range.oldest))
-}
-
 test "many samples can pull one further into its tail than a float reaches" {
   // At 45 standard deviations it costs e^-1012, and at 44 it costs e^-968. But a second year in the
   // phase costs 2^-1000, or e^-693.
-  straight = Curve([(-20, -20.0, 0.0), (80, 80.0, 0.0)])
+  calibration = Curve(straight(-20, 80))
   others = List.filled(999, Measurement { age: 10.0, error: 0.001 })
   samples = others + [Measurement { age: 55.0, error: 1.0 }]
-  sums = add_up(straight, samples, :unknown, Span { youngest: 10, oldest: 59 })
+  sums = add_up(calibration, samples, :unknown, Span { youngest: 10, oldest: 59 })
 
-  expect years_of(sums.start) == [(10, 10)] and years_of(sums.end) == [(10, 10)]
-  expect years_of(sums.duration) == [(0, 0)]
-  expect sums.samples.all(years => years_of(years) == [(10, 10)])
+  expect years_of(sums.start.likeliest(0.954)) == [(10, 10)]
+  expect years_of(sums.end.likeliest(0.954)) == [(10, 10)]
+  expect years_of(sums.duration.likeliest(0.954)) == [(0, 0)]
+  expect sums.samples.all(years => years_of(years.likeliest(0.954)) == [(10, 10)])
 }
 
 test "a phase under strain that's its own mirror image gets mirrored years" {
-  straight = Curve([(-60, -60.0, 0.0), (60, 60.0, 0.0)])
+  calibration = Curve(straight(-60, 60))
   samples = List.filled(150, Measurement { age: -14.0, error: 4.0 })
     + List.filled(150, Measurement { age: 14.0, error: 4.0 })
-  sums = add_up(straight, samples, each(Order.all), Span { youngest: -30, oldest: 30 })
+  sums = add_up(calibration, samples, each(Order.all), Span { youngest: -30, oldest: 30 })
 
   in_order = [sums.start] + sums.samples + [sums.end]
   for at, years in in_order {
-    mirrored = years_of(in_order[in_order.size - 1 - at])
-    expect years_of(years) == mirrored.map(((youngest, oldest)) => (-oldest, -youngest))
+    mirrored = years_of(in_order[in_order.size - 1 - at].likeliest(0.954))
+    expect years_of(years.likeliest(0.954))
+      == mirrored.map(((youngest, oldest)) => (-oldest, -youngest))
   }
 }

@@ -1,7 +1,9 @@
+import ./helpers { years_of }
+
 // Rounds these ranges on a curve from -103 to 997.
 fn rounded(years: [(Int, Int)], step: RoundTo) -> List<(Int, Int)> {
   exact = years.map(((youngest, oldest)) => Range { youngest, oldest, probability: 0.1 })
-  outward(exact, step, -103, 997).map(range => (range.youngest, range.oldest))
+  years_of(outward(exact, step, -103, 997))
 }
 
 test "each end goes outward, unless it's on a multiple" {

@@ -1,14 +1,12 @@
 import random
-import ./curve { Age, Point }
-import ./model { Dated }
+import ./curve { Age }
+import ./helpers { measurements_of, points_of, years_of }
+import ./model
+import /test/curves { straight, zigzag }
 
-fn straight_curve() -> Curve { Curve([(0, 0.0, 0.0), (400, 400.0, 0.0)]) }
+const usual_curve: Curve = Curve(straight(0, 400))
 
 fn aged(age: Age) -> Measurement { Measurement { age, error: 10.0 } }
-
-fn years_of(likeliest: [Range]) -> List<(Int, Int)> {
-  likeliest.map(range => (range.youngest, range.oldest))
-}
 
 fn ranges_of(calibration: Curve, samples: [Measurement], wanted: Wanted) -> List<List<Range>> {
   refine(calibration, samples, wanted).map(refined => refined.ranges)
@@ -24,23 +22,19 @@ test "neighbors pick one of a sample's three peaks" {
 }
 
 test "a sequence of one changes nothing" {
-  alone = dating.calibrate(straight_curve(), aged(123.4)).likeliest(0.683)
-  expect ranges_of(straight_curve(), [aged(123.4)], 0.683) == [alone]
+  alone = dating.calibrate(usual_curve, aged(123.4)).likeliest(0.683)
+  expect ranges_of(usual_curve, [aged(123.4)], 0.683) == [alone]
 }
 
 test "a reversal is refused once the 99.99% ranges, of 39 years each way, no longer meet" {
-  expect ranges_of(straight_curve(), [aged(300.0), aged(100.0), aged(178.0)], 0.954).size == 3
-  expect ranges_of(
-    straight_curve(),
-    [aged(300.0), aged(100.0), aged(179.0)],
-    0.954,
-  ) fails :impossible(2)
+  expect ranges_of(usual_curve, [aged(300.0), aged(100.0), aged(178.0)], 0.954).size == 3
+  expect ranges_of(usual_curve, [aged(300.0), aged(100.0), aged(179.0)], 0.954) fails :impossible(2)
 }
 
 test "a long sequence under strain doesn't underflow" {
   // Each sample is pushed 3.5 standard deviations, so the whole has a likelihood of about e^-1225.
   samples = List.filled(100, aged(165.0)) + List.filled(100, aged(235.0))
-  refined = ranges_of(straight_curve(), samples, 0.954)
+  refined = ranges_of(usual_curve, samples, 0.954)
   expect years_of(refined[99]) == [(199, 201)]
 
   // The sequence is its own mirror image, though its blocks aren't.
@@ -64,8 +58,7 @@ test "a sample that fits no year well doesn't blur its neighbors" {
 }
 
 test "a sequence with too many ranges is refused" {
-  zigzag = Curve(List<Point>.filled_by(2000, year => (year, F64(year % 2 * 1000), 0.0)))
-  expect ranges_of(zigzag, List.filled(101, aged(0.0)), 0.954) fails :too_many_ranges
+  expect ranges_of(Curve(zigzag(2000)), List.filled(101, aged(0.0)), 0.954) fails :too_many_ranges
 }
 
 type DrawnAge = Int where 0 <= it <= 40
@@ -94,7 +87,7 @@ test "three samples match a sum over every ordered choice of years" (
   curve = readings.map(((age, error)) => (Int(age), Int(error)))
   dated = samples.map(((age, error)) => (Int(age), Int(error)))
   modeled = model.in_sequence(curve, dated)
-  for at, likeliest in refine_dated(curve, dated, 0.683) {
+  for at, likeliest in ranges_of(Curve(points_of(curve)), measurements_of(dated), 0.683) {
     var held = 0.0
     for range in likeliest {
       share = expected[at][range.youngest..=range.oldest].sum() / total
@@ -112,12 +105,6 @@ test "three samples match a sum over every ordered choice of years" (
   }
 }
 
-fn refine_dated(curve: [Dated], samples: [Dated], wanted: Wanted) -> List<List<Range>> {
-  points = List<Point>.filled_by(curve.size, year => (year, F64(curve[year].0), F64(curve[year].1)))
-  measurements = samples.map(((age, error)) => Measurement { age: F64(age), error: F64(error) })
-  ranges_of(Curve(points), measurements, wanted)
-}
-
 const probabilities_asked: List<Wanted> = [0.1, 0.683, 0.954, 0.9999]
 
 test "a sequence of several blocks gets the likeliest years of a plain sum" (seed: u32) {
@@ -130,7 +117,7 @@ test "a sequence of several blocks gets the likeliest years of a plain sum" (see
     samples = true_years.map(year => (curve[year].0 + rng.below(21) - 10, 10 + rng.below(20)))
     wanted = probabilities_asked[rng.below(probabilities_asked.size)]
 
-    refined = refine_dated(curve, samples, wanted)
+    refined = ranges_of(Curve(points_of(curve)), measurements_of(samples), wanted)
     expect refined.size == count
     for at, probabilities in model.in_sequence(curve, samples) {
       model.expect_likeliest(refined[at], probabilities, F64(wanted))
