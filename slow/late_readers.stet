@@ -5,12 +5,13 @@
 import exec
 import net
 import tasks
+import ../test/calls { nan_line, numbered_samples, overlong_line }
 import ../test/harness { Client, pause, replies_to_samples }
 
 fn check_steady_sender(port: net.Port) {
   var client = Client.with_samples(port, 0)
   for second in 0..150 {
-    client.send_samples(100 * second, 100)
+    client.send(numbered_samples(100 * second, 100))
     pause(1s)
   }
 
@@ -35,13 +36,11 @@ fn check_silent_client(port: net.Port) {
   client.must_receive(replies_to_samples(20_000))
 }
 
-const nan_line = `{"id":"n","call":"sample","age":NaN,"error":20}`
-
 fn check_call_long_after_bad_line(port: net.Port) {
   var client = Client.with_samples(port, 2000)
   client.send([nan_line])
   pause(40s)
-  client.send_samples(2000, 1)
+  client.send(numbered_samples(2000, 1))
   pause(1s)
   client.must_receive(replies_to_samples(2000) + ["- bad_line", "closed"])
 }
@@ -52,7 +51,7 @@ fn check_half_closes(port: net.Port) {
   endings: List<(Text, List<Text>)> = [
     ("", []),
     (nan_line, ["- bad_line"]),
-    (" ".repeat((8 << 20) + 1), ["- over_limit"]),
+    (overlong_line(), ["- over_limit"]),
   ]
   _ = tasks.map(endings, ((last_line, refusals)) => {
     var client = Client.with_samples(port, 2000)

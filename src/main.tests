@@ -4,14 +4,21 @@ import net
 import random
 import tasks
 import server/scenarios { checkpoint, close, send_sigterm, wait, write_bytes }
+import ./curve { Point }
+import ./helpers { points_of, years_of }
 import ./model { Dated }
 import ./order { Order }
 import ./protocol { DurationRange, GroupKind }
 import ./ranges { Agreement, Range }
+import /test/calls {
+  curve_call, nan_line, numbered_samples, overlong_line, phase_call, sample_call, sequence_call,
+  with_probability, with_round_to,
+}
+import /test/curves { straight, three_peaks }
 
 // On this curve, a radiocarbon age is its calendar year.
-const curve_call = `{"id":"c","call":"curve","points":[[0,0,0],[2000,2000,0]]}`
-const curve_reply = `{"reply":"curve","id":"c","youngest":0,"oldest":2000}`
+const usual_curve = curve_call(straight(0, 2000))
+const curve_reply = `{"reply":"curve","id":"curve","youngest":0,"oldest":2000}`
 
 const shutdown_reply =
   `{"reply":"refused","code":"shutting_down","message":"the server is shutting down"}`
@@ -30,35 +37,22 @@ fn send(connection: Str, lines: [Text]) -> List<Text> {
   received
 }
 
-fn sample_call(id: Str, age: Int, error: Int = 50) -> Text {
-  `{"id":"` + id + `","call":"sample","error":` + "{error}" + `,"age":` + "{age}" + `}`
-}
-
-fn sequence_call(id: Str, names: List<Text>) -> Text {
-  `{"id":"` + id + `","call":"sequence","deepest_first":` + json.encode(names) + `}`
-}
-
-// `field` is "samples" or "deepest_first".
-fn phase_call(id: Str, field: Str, names: List<Text>) -> Text {
-  `{"id":"` + id + `","call":"phase","` + field + `":` + json.encode(names) + `}`
-}
-
 fn refusal(id: Str, code: Str, message: Str) -> Text {
   `{"reply":"refused","id":"` + id + `","code":"` + code + `","message":"` + message + `"}`
 }
 
 test "each connection takes one curve" with scenarios {
   with_server(() => {
-    expect send("lab", ["", curve_call + "\r"]) == [curve_reply]
-    expect send("lab", [curve_call.replace(`"c"`, `"d"`)])
+    expect send("lab", ["", usual_curve + "\r"]) == [curve_reply]
+    expect send("lab", [curve_call(straight(0, 2000), id: "d")])
       == [refusal("d", "second_curve", "this connection already has a curve")]
-    expect send("other", [curve_call]) == [curve_reply]
+    expect send("other", [usual_curve]) == [curve_reply]
   })
 }
 
 test "a sample is answered at once, if there's a curve" with scenarios {
   with_server(() => {
-    expect send("lab", [`{"id":"a","call":"sample","age":1000,"error":50}`, curve_call])
+    expect send("lab", [`{"id":"a","call":"sample","age":1000,"error":50}`, usual_curve])
       == [refusal("a", "no_curve", "send a curve first"), curve_reply]
     expect send("lab", [`{"id":"b","call":"sample","age":1000,"error":50}`]) == [
       `{"reply":"sample","id":"b","off_curve":[],`
@@ -71,10 +65,10 @@ test "a sample that runs off the curve is flagged, and one that misses it has no
     with scenarios {
   with_server(() => {
     replies = send("lab", [
-      curve_call,
-      sample_call("a", 30),
-      sample_call("b", 2100),
-      sample_call("d", 2500),
+      usual_curve,
+      sample_call("a", 30, 50),
+      sample_call("b", 2100, 50),
+      sample_call("d", 2500, 50),
     ])
     expect replies[1].contains(`"off_curve":["young"],"ranges":[{"youngest":0,`)
     expect replies[2].contains(`"off_curve":["old"]`) and replies[2].contains(`"oldest":2000,`)
@@ -86,11 +80,11 @@ test "a sample that runs off the curve is flagged, and one that misses it has no
 test "a curve that stops before a sample's other peaks can't flag them" with scenarios {
   with_server(() => {
     calls: List<Text> = [sample_call("a", 200, 10)]
-    short = replies_on("short", "[[0,0,5],[300,300,5]]", calls)[0]
+    short = replies_on("short", straight(0, 300, error: 5), calls)[0]
     expect short.ranges == [Range { youngest: 178, oldest: 222, probability: 0.955899 }]
     expect short.off_curve == []
 
-    whole = replies_on("whole", "[[0,0,5],[300,300,5],[500,100,5],[900,500,5]]", calls)[0]
+    whole = replies_on("whole", three_peaks, calls)[0]
     expect whole.ranges[0] == Range { youngest: 178, oldest: 222, probability: 0.318633 }
   })
 }
@@ -110,9 +104,9 @@ test "a sample that's very far from both of the years beside it is still answere
 
 test "a sequence is answered when its last sample arrives, and keeps their flags" with scenarios {
   with_server(() => {
-    expect send("lab", [curve_call, sequence_call("s", ["a", "b"])]) == [curve_reply]
-    expect send("lab", [sample_call("b", 30)]).size == 1
-    expect send("lab", [sample_call("a", 1000)])[1..] == [
+    expect send("lab", [usual_curve, sequence_call("s", ["a", "b"])]) == [curve_reply]
+    expect send("lab", [sample_call("b", 30, 50)]).size == 1
+    expect send("lab", [sample_call("a", 1000, 50)])[1..] == [
       `{"reply":"sequence","id":"s","samples":[`
         + `{"id":"a","off_curve":[],`
         + `"ranges":[{"youngest":900,"oldest":1100,"probability":0.955572}],"agreement":100.0},`
@@ -126,21 +120,17 @@ test "a sequence is answered when its last sample arrives, and keeps their flags
 
 test "a sample that its sequence pushes to the curve's end is flagged there" with scenarios {
   with_server(() => {
-    alone = send("lab", [curve_call, sample_call("a", 1790), sample_call("b", 2150)])
+    alone = send("lab", [usual_curve, sample_call("a", 1790, 50), sample_call("b", 2150, 50)])
     expect alone[1].contains(`"id":"a","off_curve":[]`)
     expect send("lab", [sequence_call("s", ["a", "b"])])[0].contains(`"id":"a","off_curve":["old"]`)
   })
-}
-
-fn with_probability(call: Str, probability: Str) -> Text {
-  call.trim_suffix("}") + `,"probability":` + probability + `}`
 }
 
 test "a sample that's pushed off the curve is flagged, though its range stops short"
     with scenarios {
   with_server(() => {
     // If the curve went on, the range of a would be 1861 to 2005.
-    _ = send("lab", [curve_call, sample_call("a", 1790), sample_call("b", 2060)])
+    _ = send("lab", [usual_curve, sample_call("a", 1790, 50), sample_call("b", 2060, 50)])
     expect send("lab", [sequence_call("s", ["a", "b"])])[0]
       .contains(`"id":"a","off_curve":["old"],"ranges":[{"youngest":1869,"oldest":1997,`)
   })
@@ -158,9 +148,9 @@ const ranges_at: List<(Text, Text)> = [
 
 test "a sample is answered at the probability that it asks for" with scenarios {
   with_server(() => {
-    _ = send("lab", [curve_call])
+    _ = send("lab", [usual_curve])
     for (probability, ranges) in ranges_at {
-      expect send("lab", [with_probability(sample_call(probability, 1000), probability)])
+      expect send("lab", [with_probability(sample_call(probability, 1000, 50), probability)])
         == [`{"reply":"sample","id":"` + probability + `","off_curve":[],"ranges":` + ranges + `}`]
     }
   })
@@ -174,9 +164,9 @@ test "a sequence is answered at its own probability, and not at its sample's" wi
       if probability == "none" { call } else { with_probability(call, probability) }
     })
 
-    sample = with_probability(sample_call("a", 1000), "0.5")
+    sample = with_probability(sample_call("a", 1000, 50), "0.5")
     calls = if each(true, false) { sequences + [sample] } else { [sample] + sequences }
-    expect send("lab", [curve_call] + calls)[2..] == cases.map(((id, ranges)) => {
+    expect send("lab", [usual_curve] + calls)[2..] == cases.map(((id, ranges)) => {
       `{"reply":"sequence","id":"`
         + id
         + `","samples":[`
@@ -190,7 +180,7 @@ test "a sequence is answered at its own probability, and not at its sample's" wi
 test "a phase that's sent before its samples is answered after them" with scenarios {
   with_server(() => {
     expect send("lab", [
-      `{"id":"curve","call":"curve","points":[[0,0,10],[2000,2000,10]]}`,
+      curve_call(straight(0, 2000, error: 10)),
       phase_call("p", "samples", ["e", "d", "c", "b", "a"]),
       sample_call("a", 1062, 30),
       sample_call("b", 1031, 25),
@@ -213,7 +203,7 @@ test "a phase that's too large is refused under its own id, and the connection g
     with scenarios {
   with_server(() => {
     replies = send("lab", [
-      `{"id":"curve","call":"curve","points":[[0,0,10],[50000,50000,10]]}`,
+      curve_call(straight(0, 50_000, error: 10)),
       sample_call("a", 30_000, 100),
       sample_call("b", 20_000, 100),
       sample_call("c", 10_000, 100),
@@ -223,20 +213,13 @@ test "a phase that's too large is refused under its own id, and the connection g
     message = "the window is 9609 to 30391, and a phase's samples times the square of its window's "
       + "years may be 1000000000"
     expect replies[4..] == [refusal("p", "over_limit", message)]
-    expect send("lab", [sample_call("d", 500)])[0].starts_with(`{"reply":"sample","id":"d"`)
+    expect send("lab", [sample_call("d", 500, 50)])[0].starts_with(`{"reply":"sample","id":"d"`)
   })
 }
 
-const straight_points = "[[0,0,10],[2000,2000,10]]"
-
-fn with_round_to(call: Str, round_to: Str) -> Text {
-  call.trim_suffix("}") + `,"round_to":` + round_to + `}`
-}
-
 // Sends a curve with these points and then the calls, and returns the replies to the calls.
-fn replies_on(connection: Str, points: Str, calls: [Text]) -> List<Heard> {
-  curve = `{"id":"curve","call":"curve","points":` + points + `}`
-  send(connection, [curve] + calls)[1..].map(line => json.decode<Heard>(line))
+fn replies_on(connection: Str, points: List<Point>, calls: [Text]) -> List<Heard> {
+  send(connection, [curve_call(points)] + calls)[1..].map(line => json.decode<Heard>(line))
 }
 
 fn printed(ranges: [Range]) -> Text {
@@ -245,13 +228,9 @@ fn printed(ranges: [Range]) -> Text {
     .join(", ")
 }
 
-fn years_in(ranges: [Range]) -> List<(Int, Int)> {
-  ranges.map(range => (range.youngest, range.oldest))
-}
-
 test "a sample's ranges are rounded outward, and keep their probability" with scenarios {
   with_server(() => {
-    replies = replies_on("lab", straight_points, [
+    replies = replies_on("lab", straight(0, 2000, error: 10), [
       with_round_to(sample_call("a", 1062, 30), "10"),
       with_round_to(sample_call("b", 1062, 30), "5"),
       with_round_to(sample_call("c", 1062, 30), "1"),
@@ -260,7 +239,7 @@ test "a sample's ranges are rounded outward, and keep their probability" with sc
       with_round_to(sample_call("f", 1057, 30), "10"),
     ])
 
-    expect replies.flat_map(reply => years_in(reply.ranges))
+    expect replies.flat_map(reply => years_of(reply.ranges))
       == [(990, 1130), (995, 1125), (999, 1125), (999, 1125), (970, 1100), (990, 1120)]
     expect replies[..4].all(reply => F64(reply.ranges[0].probability).is_near(0.95537, 1e-5))
     expect replies.all(reply => reply.off_curve == [])
@@ -269,46 +248,50 @@ test "a sample's ranges are rounded outward, and keep their probability" with sc
 
 test "each peak is rounded, but never into the next" with scenarios {
   with_server(() => {
-    [apart, close] = replies_on("lab", "[[0,0,5],[300,300,5],[500,100,5],[900,500,5]]", [
+    [apart, close] = replies_on("lab", three_peaks, [
       with_round_to(sample_call("a", 200, 10), "10"),
       with_round_to(sample_call("b", 275, 10), "10"),
     ]) else panic("two replies are due")
 
     expect printed(apart.ranges)
       == "170 to 230 (0.31863), 370 to 430 (0.31863), 570 to 630 (0.31863)"
-    expect years_in(close.ranges) == [(250, 297), (303, 350), (650, 700)]
+    expect years_of(close.ranges) == [(250, 297), (303, 350), (650, 700)]
     expect apart.off_curve + close.off_curve == []
   })
 }
 
 test "years below zero are rounded outward too" with scenarios {
   with_server(() => {
-    replies = replies_on("lab", "[[-200,0,5],[300,500,5]]", [
-      with_round_to(sample_call("a", 165, 10), "10"),
-      with_round_to(sample_call("b", 195, 10), "10"),
-    ])
+    replies = replies_on(
+      "lab",
+      [(-200, 0.0, 5.0), (300, 500.0, 5.0)],
+      [
+        with_round_to(sample_call("a", 165, 10), "10"),
+        with_round_to(sample_call("b", 195, 10), "10"),
+      ],
+    )
 
-    expect replies.flat_map(reply => years_in(reply.ranges)) == [(-60, -10), (-30, 20)]
+    expect replies.flat_map(reply => years_of(reply.ranges)) == [(-60, -10), (-30, 20)]
     expect replies.all(reply => reply.off_curve == [])
   })
 }
 
 test "rounding stops at the curve's ends, and reaching one that way raises no flag" with scenarios {
   with_server(() => {
-    replies = replies_on("lab", "[[3,3,0],[97,97,0]]", [
+    replies = replies_on("lab", straight(3, 97), [
       with_round_to(sample_call("a", 10, 1), "10"),
       with_round_to(sample_call("b", 90, 1), "10"),
       with_round_to(sample_call("c", 4, 1), "10"),
     ])
 
-    expect replies.flat_map(reply => years_in(reply.ranges)) == [(3, 20), (80, 97), (3, 10)]
+    expect replies.flat_map(reply => years_of(reply.ranges)) == [(3, 20), (80, 97), (3, 10)]
     expect replies.map(reply => reply.off_curve.join(",")) == ["", "", "young"]
   })
 }
 
 test "a sequence is rounded by its own round_to, and not by its samples'" with scenarios {
   with_server(() => {
-    [a, b, c, rounded, exact] = replies_on("lab", straight_points, [
+    [a, b, c, rounded, exact] = replies_on("lab", straight(0, 2000, error: 10), [
       with_round_to(sample_call("a", 1100, 30), "10"),
       with_round_to(sample_call("b", 1190, 25), "10"),
       with_round_to(sample_call("c", 1010, 30), "10"),
@@ -316,11 +299,11 @@ test "a sequence is rounded by its own round_to, and not by its samples'" with s
       sequence_call("t", ["a", "b", "c"]),
     ]) else panic("five replies are due")
 
-    expect years_in(a.ranges + b.ranges + c.ranges) == [(1030, 1170), (1130, 1250), (940, 1080)]
+    expect years_of(a.ranges + b.ranges + c.ranges) == [(1030, 1170), (1130, 1250), (940, 1080)]
     expect rounded.samples.map(member => printed(member.ranges))
       == ["1115 to 1205 (0.95486)", "1100 to 1190 (0.95430)", "945 to 1075 (0.95553)"]
     expect rounded.samples.map(member => member.agreement) == [33.8, 49.2, 100.0]
-    expect exact.samples.flat_map(member => years_in(member.ranges))
+    expect exact.samples.flat_map(member => years_of(member.ranges))
       == [(1117, 1204), (1104, 1188), (947, 1073)]
     expect ([a, b, c] + rounded.samples + exact.samples).all(date => date.off_curve == [])
   })
@@ -328,7 +311,7 @@ test "a sequence is rounded by its own round_to, and not by its samples'" with s
 
 test "every list of ranges in a phase is rounded" with scenarios {
   with_server(() => {
-    phase = replies_on("lab", straight_points, [
+    phase = replies_on("lab", straight(0, 2000, error: 10), [
       sample_call("a", 1062, 30),
       sample_call("b", 1031, 25),
       sample_call("c", 987, 20),
@@ -338,7 +321,7 @@ test "every list of ranges in a phase is rounded" with scenarios {
     expect printed(phase.start) == "990 to 1550 (0.95408)"
     expect printed(phase.end) == "490 to 1050 (0.95403)"
     expect printed(phase.durations()) == "0 to 920 (0.95414)"
-    expect phase.samples.flat_map(member => years_in(member.ranges))
+    expect phase.samples.flat_map(member => years_of(member.ranges))
       == [(990, 1110), (980, 1080), (950, 1040)]
     expect phase.samples.map(member => member.agreement) == [95.4, 104.6, 95.0]
     expect phase.off_curve == []
@@ -351,17 +334,13 @@ test "a phase is rounded beyond its window, but not beyond the curve or its span
     ids: List<Text> = ["a", "b", "c"]
     call = with_round_to(with_probability(phase_call("p", field, ids), "1"), "10")
     calls = ids.map(id => sample_call(id, 50, 1)) + [call]
-    phase = replies_on("lab", "[[3,3,0],[97,97,0]]", calls)[3]
+    phase = replies_on("lab", straight(3, 97), calls)[3]
 
     // The window is 46 to 54.
-    expect phase.samples.flat_map(member => years_in(member.ranges)) == List.filled(3, (40, 60))
-    expect years_in(phase.start + phase.end) == [(40, 97), (3, 60)]
-    expect years_in(phase.durations()) == [(0, 94)]
+    expect phase.samples.flat_map(member => years_of(member.ranges)) == List.filled(3, (40, 60))
+    expect years_of(phase.start + phase.end) == [(40, 97), (3, 60)]
+    expect years_of(phase.durations()) == [(0, 94)]
   })
-}
-
-fn straight_between(youngest: Int, oldest: Int) -> Text {
-  json.encode([(youngest, youngest, 10), (oldest, oldest, 10)])
 }
 
 // Returns the reply to a phase of "0", "1" and so on, whose samples repeat these three
@@ -373,14 +352,15 @@ fn phase_between(youngest: Int, oldest: Int, call: Str, count: Size = 3) -> Hear
     sample_call("{at}", age, error)
   })
 
-  replies = replies_on("{youngest}-{oldest}", straight_between(youngest, oldest), samples + [call])
+  replies =
+    replies_on("{youngest}-{oldest}", straight(youngest, oldest, error: 10), samples + [call])
   close("{youngest}-{oldest}")
   expect replies[..count].all(reply => reply.reply == "sample" and reply.off_curve == [])
   replies[count]
 }
 
 fn Heard.summary(self) -> Text {
-  "{@off_curve.join(",")}: start {years_in(@start)}, end {years_in(@end)}"
+  "{@off_curve.join(",")}: start {years_of(@start)}, end {years_of(@end)}"
 }
 
 test "a phase is flagged if its start or end is still likely where the curve stops" with scenarios {
@@ -393,10 +373,10 @@ test "a phase is flagged if its start or end is still likely where the curve sto
       == "young,old: start [(1008, 1184)], end [(837, 1034)]"
 
     narrow = phase_between(0, 1200, with_round_to(with_probability(call, "0.683"), "10"))
-    expect narrow.off_curve == ["old"] and years_in(narrow.start) == [(1020, 1130)]
+    expect narrow.off_curve == ["old"] and years_of(narrow.start) == [(1020, 1130)]
 
     ordered = phase_between(0, 1200, phase_call("p", "deepest_first", ["0", "1", "2"]))
-    expect ordered.off_curve == ["old"] and years_in(ordered.start) == [(1023, 1194)]
+    expect ordered.off_curve == ["old"] and years_of(ordered.start) == [(1023, 1194)]
   })
 }
 
@@ -408,15 +388,15 @@ test "a phase is flagged at 1/59 as likely, but not at 1/131 or with more sample
 
     ids = List.filled_by(12, at => "{at}")
     twelve = phase_between(0, 1200, phase_call("p", "samples", ids), count: 12)
-    expect twelve.off_curve == [] and years_in(twelve.start) == [(1012, 1103)]
+    expect twelve.off_curve == [] and years_of(twelve.start) == [(1012, 1103)]
   })
 }
 
 test "a call with a bad round_to is refused, and spoils a sequence that names it" with scenarios {
   round_to = each("0", "2", "-5", "100", "2.5", `"10"`, "null")
   with_server(() => {
-    replies = replies_on("lab", straight_points, [
-      with_round_to(sample_call("a", 1062), round_to),
+    replies = replies_on("lab", straight(0, 2000, error: 10), [
+      with_round_to(sample_call("a", 1062, 50), round_to),
       with_round_to(sequence_call("s", ["x"]), round_to),
       with_round_to(phase_call("p", "samples", ["x", "y", "z"]), round_to),
       sequence_call("t", ["a"]),
@@ -431,17 +411,17 @@ fn id_of(reply: Str) -> Text { json.parse(reply).at("id").text() }
 test "laboratories that use the same ids at once each get their own replies, once" with scenarios {
   with_server(() => {
     batches = simulate(only: [], () => tasks.map_index(3, lab => send("lab-{lab}", [
-      curve_call,
+      usual_curve,
       sequence_call("s", ["a", "b"]),
       sequence_call("t", ["a"]),
-      sample_call("b", 300),
-      sample_call("a", 1000 + lab),
-      sample_call("d", 500),
+      sample_call("b", 300, 50),
+      sample_call("a", 1000 + lab, 50),
+      sample_call("d", 500, 50),
     ])))
 
     for lab, replies in batches {
       all_replies = (replies + send("lab-{lab}", [])).sorted_by(id_of)
-      expect all_replies.map(id_of) == ["a", "b", "c", "d", "s", "t"]
+      expect all_replies.map(id_of) == ["a", "b", "curve", "d", "s", "t"]
       expect all_replies.filter(reply => reply.contains(`"youngest":` + "{900 + lab},")).map(id_of)
         == ["a", "s", "t"]
     }
@@ -454,15 +434,15 @@ test "a refused call leaves the connection open" with scenarios {
       == [refusal("a", "bad_curve", "a curve needs at least two points")]
     expect send("lab", [`{"id":"b","call":"curve"}`])
       == [refusal("b", "bad_call", `\"points\": is needed`)]
-    expect send("lab", [curve_call, curve_call])
-      == [curve_reply, refusal("c", "duplicate_id", "an earlier call has this id")]
+    expect send("lab", [usual_curve, usual_curve])
+      == [curve_reply, refusal("curve", "duplicate_id", "an earlier call has this id")]
   })
 }
 
 test "a line with no id closes the connection" with scenarios {
   line = each("hello", "[]", `{"call":"curve"}`, `{"id":7}`, `{"id":""}`)
   with_server(() => {
-    replies = send("lab", [line, curve_call])
+    replies = send("lab", [line, usual_curve])
     expect replies[0].starts_with(`{"reply":"refused","code":"bad_line"`)
     expect replies[1..] == ["closed"]
   })
@@ -470,7 +450,7 @@ test "a line with no id closes the connection" with scenarios {
 
 test "a shutdown tells an idle client at once, and ends when that closes" with scenarios {
   with_server(() => {
-    expect send("lab", [curve_call]) == [curve_reply]
+    expect send("lab", [usual_curve]) == [curve_reply]
     elapsed = during_shutdown(() => {
       expect send("lab", []) == [shutdown_reply, "closed"]
       close("lab")
@@ -482,7 +462,7 @@ test "a shutdown tells an idle client at once, and ends when that closes" with s
 
 test "a sequence that's waiting at a shutdown is told what it lacked" with scenarios {
   with_server(() => {
-    _ = send("lab", [curve_call, sequence_call("s", ["a", "b", "d"]), sample_call("b", 500)])
+    _ = send("lab", [usual_curve, sequence_call("s", ["a", "b", "d"]), sample_call("b", 500, 50)])
     send_sigterm()
     expect send("lab", [])
       == [refusal("s", "incomplete_sequence", "never received a, d"), shutdown_reply, "closed"]
@@ -492,7 +472,7 @@ test "a sequence that's waiting at a shutdown is told what it lacked" with scena
 test "every sequence that's waiting at a shutdown is refused, and not just the first"
     with scenarios {
   with_server(() => {
-    _ = send("lab", [curve_call, sequence_call("s", ["a"]), sequence_call("t", ["b"])])
+    _ = send("lab", [usual_curve, sequence_call("s", ["a"]), sequence_call("t", ["b"])])
     send_sigterm()
     expect send("lab", []) == [
       refusal("s", "incomplete_sequence", "never received a"),
@@ -506,7 +486,11 @@ test "every sequence that's waiting at a shutdown is refused, and not just the f
 test "a phase that's waiting at a shutdown is told what it lacked" with scenarios {
   field = each("samples", "deepest_first")
   with_server(() => {
-    _ = send("lab", [curve_call, phase_call("p", field, ["a", "b", "d"]), sample_call("b", 500)])
+    _ = send("lab", [
+      usual_curve,
+      phase_call("p", field, ["a", "b", "d"]),
+      sample_call("b", 500, 50),
+    ])
     send_sigterm()
     expect send("lab", [])
       == [refusal("p", "incomplete_sequence", "never received a, d"), shutdown_reply, "closed"]
@@ -522,10 +506,10 @@ fn send_last(connection: Str, delay_ms: Int, lines: [Text]) -> List<Text> {
 
 test "a client whose sample crosses a shutdown is told of the shutdown" with scenarios {
   with_server(() => {
-    _ = send("lab", [curve_call])
+    _ = send("lab", [usual_curve])
     (_, replies) = simulate(
       only: [],
-      () => tasks.all(() => send_sigterm(), () => send_last("lab", 2, [sample_call("a", 500)])),
+      () => tasks.all(() => send_sigterm(), () => send_last("lab", 2, [sample_call("a", 500, 50)])),
     )
 
     expect replies.last_items(2) == [shutdown_reply, "closed"]
@@ -534,7 +518,7 @@ test "a client whose sample crosses a shutdown is told of the shutdown" with sce
 
 test "a sequence waits through an hour of silence, and is then refused" with scenarios {
   with_server(() => {
-    _ = send("lab", [curve_call, sequence_call("s", ["a"])])
+    _ = send("lab", [usual_curve, sequence_call("s", ["a"])])
     wait(59m)
     expect send("lab", []) == []
     wait(2m)
@@ -548,7 +532,7 @@ test "a sequence waits through an hour of silence, and is then refused" with sce
 
 test "every waiting sequence is refused when a client falls silent" with scenarios {
   with_server(() => {
-    _ = send("lab", [curve_call, sequence_call("s", ["a"]), sequence_call("t", ["a"])])
+    _ = send("lab", [usual_curve, sequence_call("s", ["a"]), sequence_call("t", ["a"])])
     _ = write_bytes("lab", each("", `{"id":"a",`).bytes, 1s)
     wait(61m)
     replies = send("lab", [])
@@ -560,7 +544,7 @@ test "every waiting sequence is refused when a client falls silent" with scenari
 
 test "a client that stalls partway through a line is dropped after a minute" with scenarios {
   with_server(() => {
-    _ = send("lab", [curve_call, sequence_call("s", ["a"])])
+    _ = send("lab", [usual_curve, sequence_call("s", ["a"])])
     _ = write_bytes("lab", `{"id":"a",`, 1s)
     wait(55s)
     expect send("lab", []) == []
@@ -575,7 +559,8 @@ test "a client that stalls partway through a line is dropped after a minute" wit
 
 test "the calls before a bad line are still answered" with scenarios {
   with_server(() => {
-    replies = send("lab", [curve_call, sample_call("a", 500), sequence_call("s", ["a"]), "oops"])
+    replies =
+      send("lab", [usual_curve, sample_call("a", 500, 50), sequence_call("s", ["a"]), "oops"])
     expect replies[2].starts_with(`{"reply":"sequence","id":"s"`)
     expect replies[3].contains("bad_line")
     expect replies[4..] == ["closed"]
@@ -720,11 +705,9 @@ test "two laboratories at once get the model's reply to each call, once" (seed: 
   with_server(() => {
     received = tasks.map_index(labs.size, lab => {
       (curve, calls) = labs[lab]
-      points = List.filled_by(curve.size, year => (year, curve[year].0, curve[year].1))
-      first_line = `{"id":"c","call":"curve","points":` + json.encode(points) + `}`
 
       // The bad line ends the connection, which settles the sequences that are still waiting.
-      send("lab-{lab}", [first_line] + calls.map(call => call.line()) + ["end"])
+      send("lab-{lab}", [curve_call(points_of(curve))] + calls.map(call => call.line()) + ["end"])
     })
 
     for lab, (curve, calls) in labs {
@@ -770,15 +753,18 @@ test "round_to changes only the ends of its own call's ranges, as the model does
   var rng = random.new(seed)
   youngest = rng.between(-60, 20)
   oldest = youngest + rng.between(30, 50)
-  points = List.filled_by(oldest - youngest + 1, at => (youngest + at, 4 * at + rng.below(50), 3))
+  points = List<Point>.filled_by(oldest - youngest + 1, at => {
+    (youngest + at, F64(4 * at + rng.below(50)), 3.0)
+  })
+
   calls = draw_calls(edit rng)
   steps = calls.map(_ => [1, 5, 10][rng.below(3)])
   plain = calls.map(call => call.line())
   rounding = List.filled_by(calls.size, at => with_round_to(plain[at], "{steps[at]}"))
 
   with_server(() => {
-    exact = replies_on("plain", json.encode(points), plain)
-    rounded = replies_on("rounding", json.encode(points), rounding)
+    exact = replies_on("plain", points, plain)
+    rounded = replies_on("rounding", points, rounding)
     expected = exact.map(reply => {
       first = calls.find_where(call => call.id == reply.id) else panic("a reply has a call's id")
       reply.rounded(steps[first], youngest, oldest)
@@ -800,7 +786,7 @@ test "whenever a shutdown comes, each call that was taken is answered before the
   delay_ms = rng.below(6)
 
   with_server(() => {
-    early = send("lab", [curve_call] + lines[..early_count])[1..]
+    early = send("lab", [usual_curve] + lines[..early_count])[1..]
     (_, late) = simulate(
       only: [],
       () => tasks.all(
@@ -821,15 +807,14 @@ type Lab { socket: net.Conn, sample_count: Size = 0, received: List<u8> = [] }
 
 fn Lab.new() -> Lab {
   lab = Lab { socket: net.connect("127.0.0.1", scenarios.port) }
-  lab.send_text(`{"id":"c","call":"curve","points":` + straight_points + "}\n")
+  lab.send_text(curve_call(straight(0, 2000, error: 10)) + "\n")
   lab
 }
 
 fn Lab.send_text(self, text: Str) { expect Net.write(@socket, text) is :sent }
 
 fn Lab.send_samples(edit self, count: Size) {
-  calls = List.filled_by(count, at => sample_call("s{@sample_count + at}", 1000, 20) + "\n")
-  @send_text(calls.join(""))
+  @send_text(numbered_samples(@sample_count, count).map(call => call + "\n").join(""))
   @sample_count += count
 }
 
@@ -976,10 +961,6 @@ test "a client that neither reads nor closes can't hold up a shutdown" with scen
   })
 }
 
-const nan_line = `{"id":"n","call":"sample","age":NaN,"error":20}` + "\n"
-
-fn overlong_line() -> Text { " ".repeat((8 << 20) + 1) + "\n" }
-
 test "calls after a line that ends the connection are ignored, and cost no reply" with scenarios {
   set_time_limit(120s)
   count = each(400, 2000)
@@ -988,7 +969,7 @@ test "calls after a line that ends the connection are ignored, and cost no reply
   with_server(() => {
     var lab = Lab()
     lab.send_samples(count)
-    lab.send_text(line)
+    lab.send_text(line + "\n")
     lab.send_samples_after(pauses)
     wait(1s)
     expect lab.read_to_end(count) == [code]
@@ -1020,11 +1001,11 @@ test "however a connection ends, its client has an hour to read all that it's ow
         []
       }
       :bad_line => {
-        lab.send_text(nan_line)
+        lab.send_text(nan_line + "\n")
         ["bad_line"]
       }
       :overlong_line => {
-        lab.send_text(overlong_line())
+        lab.send_text(overlong_line() + "\n")
         ["over_limit"]
       }
       :stall => {
@@ -1053,7 +1034,7 @@ test "whatever a client does in a shutdown, it gets its replies, and the server 
   with_server(() => {
     var lab = draw_lab(edit rng)
     count = lab.sample_count
-    if is_refused { lab.send_text(nan_line) }
+    if is_refused { lab.send_text(nan_line + "\n") }
     wait(1s)
 
     elapsed = during_shutdown(() => {
@@ -1076,7 +1057,7 @@ test "whatever a client does in a shutdown, it gets its replies, and the server 
 test "a refused client that never closes is cut off after its hour" with scenarios {
   with_server(() => {
     var lab = Lab()
-    lab.send_text(nan_line)
+    lab.send_text(nan_line + "\n")
     for _ in 0..62 {
       _ = Net.write(lab.socket, "\n")
       wait(1m)
@@ -1103,14 +1084,14 @@ test "a full server takes a refused client's place, once its replies are deliver
     wait(1s)
     var lab = Lab()
     lab.send_samples(1000)
-    lab.send_text(nan_line)
+    lab.send_text(nan_line + "\n")
     wait(10m)
-    expect send("early", [curve_call])[0].contains(`"code":"server_full"`)
+    expect send("early", [usual_curve])[0].contains(`"code":"server_full"`)
 
     // It reads everything, but doesn't close.
     expect lab.read_to_end(1000) == ["bad_line"]
     wait(15s)
-    expect send("late", [curve_call]) == [curve_reply]
+    expect send("late", [usual_curve]) == [curve_reply]
     Net.close(lab.socket)
   })
 }

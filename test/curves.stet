@@ -18,3 +18,8 @@ pub const three_peaks: List<Point> = [
   (500, 100.0, 5.0),
   (900, 500.0, 5.0),
 ]
+
+// It has a point for every year from 0 to `span`, and wiggles as a real curve does.
+pub fn wiggly(span: Size) -> List<Point> {
+  List<Point>.filled_by(span + 1, year => (year, F64(year) + 60 * (F64(year) / 40).sin(), 15.0))
+}

@@ -6,6 +6,8 @@ import net
 import settings
 import streams
 import tasks
+import ./calls { curve_call, numbered_samples }
+import ./curves { straight }
 
 pub fn start_server() -> (exec.Child, net.Port) {
   program = Env.get("PROGRAM") else panic("PROGRAM isn't set")
@@ -24,8 +26,8 @@ pub fn Client.new(port: net.Port) -> Client {
 }
 
 // A busy server may take over the usual 30 seconds to get to more of a batch of slow samples.
-pub fn Client.send(self, calls: [Text]) {
-  tasks.idle_write_timeout(3m, () => @socket.add((calls.join("\n") + "\n").bytes))
+pub fn Client.send(self, lines: [Text]) {
+  tasks.idle_write_timeout(3m, () => @socket.add((lines.join("\n") + "\n").bytes))
 }
 
 // Returns the next reply's id, and its kind or its refusal's code. At the end of the stream it
@@ -48,41 +50,17 @@ pub fn Client.must_receive(edit self, expected: [Text]) {
   }
 }
 
-// A wiggly curve with a point for every year.
-pub fn curve_call(span: Size) -> Text {
-  points = List.filled_by(span + 1, year => (year, F64(year) + 60 * (F64(year) / 40).sin(), 15))
-  `{"id":"c","call":"curve","points":` + json.encode(points) + `}`
-}
-
-pub fn sample_call(id: Str, age: Int, error: Int = 30) -> Text {
-  `{"id":"` + id + `","call":"sample","error":` + "{error}" + `,"age":` + "{age}" + `}`
-}
-
-pub fn sequence_call(id: Str, names: List<Text>) -> Text {
-  `{"id":"` + id + `","call":"sequence","deepest_first":` + json.encode(names) + `}`
-}
-
-// `field` is "samples" or "deepest_first".
-pub fn phase_call(id: Str, field: Str, names: List<Text>) -> Text {
-  `{"id":"` + id + `","call":"phase","` + field + `":` + json.encode(names) + `}`
-}
-
 // Returns a client that has sent a short, straight curve and this many samples, and read nothing.
 pub fn Client.with_samples(port: net.Port, count: Size) -> Client {
   client = Client(port)
-  client.send([`{"id":"c","call":"curve","points":[[0,0,10],[2000,2000,10]]}`])
-  if count > 0 { client.send_samples(0, count) }
+  client.send([curve_call(straight(0, 2000, error: 10))])
+  if count > 0 { client.send(numbered_samples(0, count)) }
   client
-}
-
-// Their ids are "s" and a number, which begins at `first`.
-pub fn Client.send_samples(self, first: Size, count: Size) {
-  @send(List.filled_by(count, at => sample_call("s{first + at}", 1000, 20)))
 }
 
 // The replies to a curve and that many of those samples.
 pub fn replies_to_samples(count: Size) -> List<Text> {
-  ["c curve"] + List.filled_by(count, at => "s{at} sample")
+  ["curve curve"] + List.filled_by(count, at => "s{at} sample")
 }
 
 pub fn pause(time: Duration) { _ = tasks.sleep(time) }

@@ -3,13 +3,14 @@
 import exec
 import net
 import tasks
+import ./calls { nan_line, numbered_samples, overlong_line }
 import ./harness { Client, pause, replies_to_samples }
 
 // Sends a sample after each pause, and then reads the replies to the first 2,000.
 fn check_late_calls(take client: Client, pauses: [Duration], code: Str) {
   for at, time in pauses {
     pause(time)
-    client.send_samples(2000 + at, 1)
+    client.send(numbered_samples(2000 + at, 1))
   }
 
   pause(1s)
@@ -32,8 +33,8 @@ fn check_shutdown(port: net.Port, pauses: [Duration]) {
 fn main() {
   (server, port) = harness.start_server()
   _ = tasks.all(
-    () => check_refusal(port, `{"id":"n","call":"sample","age":NaN,"error":20}`, "bad_line"),
-    () => check_refusal(port, " ".repeat((8 << 20) + 1), "over_limit"),
+    () => check_refusal(port, nan_line, "bad_line"),
+    () => check_refusal(port, overlong_line(), "over_limit"),
   )
 
   // The SIGTERM comes after a second. One client neither reads nor closes.

@@ -3,14 +3,16 @@
 import exec
 import net
 import tasks
-import ./harness { Client, curve_call, phase_call, sample_call, sequence_call }
+import ./calls { curve_call, phase_call, sample_call, sequence_call }
+import ./curves { wiggly }
+import ./harness { Client }
 
 type Kind = sequence | phase
 
 fn with_curve(port: net.Port) -> Client {
   var client = Client(port)
-  client.send([curve_call(100_000)])
-  client.must_receive(["c curve"])
+  client.send([curve_call(wiggly(100_000))])
+  client.must_receive(["curve curve"])
   client
 }
 
@@ -23,7 +25,7 @@ fn queue_groups(port: net.Port, kind: Kind, count: Size, sample_count: Size) -> 
     :phase => phase_call("s{at}", "samples", names)
   }))
 
-  client.send(names.map(name => sample_call(name, 5000)))
+  client.send(names.map(name => sample_call(name, 5000, 30)))
   client.must_receive(names.map(name => "{name} sample"))
   client
 }
