@@ -1,60 +1,39 @@
 // These tests run the real main on a simulated network and clock.
-import json { Json }
-import net
 import random
 import tasks
-import server/scenarios { checkpoint, close, send_sigterm, wait, write_bytes }
+import server/scenarios { checkpoint, send_sigterm, wait }
 import ./curve { Point }
 import ./helpers { points_of, years_of }
 import ./model { Dated }
 import ./order { Order }
 import ./protocol { DurationRange, GroupKind }
-import ./ranges { Agreement, Range }
+import ./ranges { Range }
+import ./scenes/lab { Lab, usual_curve, with_server }
+import ./scenes/replies { Heard, curve_reply, id_of, numbered_reply, refusal, shutdown_reply }
 import /test/calls {
-  curve_call, nan_line, numbered_samples, overlong_line, phase_call, sample_call, sequence_call,
-  with_probability, with_round_to,
+  curve_call, nan_line, overlong_line, phase_call, sample_call, sequence_call, with_probability,
+  with_round_to,
 }
 import /test/curves { straight, three_peaks }
 
-// On this curve, a radiocarbon age is its calendar year.
-const usual_curve = curve_call(straight(0, 2000))
-const curve_reply = `{"reply":"curve","id":"curve","youngest":0,"oldest":2000}`
-
-const shutdown_reply =
-  `{"reply":"refused","code":"shutting_down","message":"the server is shutting down"}`
-
-fn with_server(scenario: fn()) {
-  scenarios.run(main, settings: ["--listen", "127.0.0.1:8090"], scenario)
-}
-
-// Sends lines on the named connection, and returns those that arrive within a second. If the server
-// then closed the connection, the last is "closed".
-fn send(connection: Str, lines: [Text]) -> List<Text> {
-  reply = write_bytes(connection, lines.map(line => line + "\n").join(""), 1s)
-  text = reply.bytes().utf8_lossy()
-  var received = text.lines().map(line => copy line)
-  if reply.is_closed() { received.push("closed") }
-  received
-}
-
-fn refusal(id: Str, code: Str, message: Str) -> Text {
-  `{"reply":"refused","id":"` + id + `","code":"` + code + `","message":"` + message + `"}`
-}
-
 test "each connection takes one curve" with scenarios {
   with_server(() => {
-    expect send("lab", ["", usual_curve + "\r"]) == [curve_reply]
-    expect send("lab", [curve_call(straight(0, 2000), id: "d")])
+    var lab = Lab()
+    expect lab.ask(["", usual_curve + "\r"]) == [curve_reply]
+    expect lab.ask([curve_call(straight(0, 2000), id: "d")])
       == [refusal("d", "second_curve", "this connection already has a curve")]
-    expect send("other", [usual_curve]) == [curve_reply]
+
+    var other = Lab()
+    expect other.ask([usual_curve]) == [curve_reply]
   })
 }
 
 test "a sample is answered at once, if there's a curve" with scenarios {
   with_server(() => {
-    expect send("lab", [`{"id":"a","call":"sample","age":1000,"error":50}`, usual_curve])
+    var lab = Lab()
+    expect lab.ask([`{"id":"a","call":"sample","age":1000,"error":50}`, usual_curve])
       == [refusal("a", "no_curve", "send a curve first"), curve_reply]
-    expect send("lab", [`{"id":"b","call":"sample","age":1000,"error":50}`]) == [
+    expect lab.ask([`{"id":"b","call":"sample","age":1000,"error":50}`]) == [
       `{"reply":"sample","id":"b","off_curve":[],`
         + `"ranges":[{"youngest":900,"oldest":1100,"probability":0.955572}]}`,
     ]
@@ -64,7 +43,8 @@ test "a sample is answered at once, if there's a curve" with scenarios {
 test "a sample that runs off the curve is flagged, and one that misses it has no ranges"
     with scenarios {
   with_server(() => {
-    replies = send("lab", [
+    var lab = Lab()
+    replies = lab.ask([
       usual_curve,
       sample_call("a", 30, 50),
       sample_call("b", 2100, 50),
@@ -80,18 +60,19 @@ test "a sample that runs off the curve is flagged, and one that misses it has no
 test "a curve that stops before a sample's other peaks can't flag them" with scenarios {
   with_server(() => {
     calls: List<Text> = [sample_call("a", 200, 10)]
-    short = replies_on("short", straight(0, 300, error: 5), calls)[0]
+    short = replies_on(straight(0, 300, error: 5), calls)[0]
     expect short.ranges == [Range { youngest: 178, oldest: 222, probability: 0.955899 }]
     expect short.off_curve == []
 
-    whole = replies_on("whole", three_peaks, calls)[0]
+    whole = replies_on(three_peaks, calls)[0]
     expect whole.ranges[0] == Range { youngest: 178, oldest: 222, probability: 0.318633 }
   })
 }
 
 test "a sample that's very far from both of the years beside it is still answered" with scenarios {
   with_server(() => {
-    expect send("lab", [
+    var lab = Lab()
+    expect lab.ask([
       `{"id":"c","call":"curve","points":[[0,-1000000,0],[1,1000000,0]]}`,
       `{"id":"a","call":"sample","age":0,"error":0.001}`,
     ])[1..]
@@ -104,34 +85,38 @@ test "a sample that's very far from both of the years beside it is still answere
 
 test "a sequence is answered when its last sample arrives, and keeps their flags" with scenarios {
   with_server(() => {
-    expect send("lab", [usual_curve, sequence_call("s", ["a", "b"])]) == [curve_reply]
-    expect send("lab", [sample_call("b", 30, 50)]).size == 1
-    expect send("lab", [sample_call("a", 1000, 50)])[1..] == [
+    var lab = Lab()
+    expect lab.ask([usual_curve, sequence_call("s", ["a", "b"])]) == [curve_reply]
+    expect lab.ask([sample_call("b", 30, 50)]).size == 1
+    expect lab.ask([sample_call("a", 1000, 50)])[1..] == [
       `{"reply":"sequence","id":"s","samples":[`
         + `{"id":"a","off_curve":[],`
         + `"ranges":[{"youngest":900,"oldest":1100,"probability":0.955572}],"agreement":100.0},`
         + `{"id":"b","off_curve":["young"],`
         + `"ranges":[{"youngest":0,"oldest":122,"probability":0.955896}],"agreement":100.0}]}`,
     ]
-    expect send("lab", [sequence_call("t", ["b", "a"])])
+    expect lab.ask([sequence_call("t", ["b", "a"])])
       == [refusal("t", "impossible_sequence", "a is too old to lie above the samples before it")]
   })
 }
 
 test "a sample that its sequence pushes to the curve's end is flagged there" with scenarios {
   with_server(() => {
-    alone = send("lab", [usual_curve, sample_call("a", 1790, 50), sample_call("b", 2150, 50)])
+    var lab = Lab()
+    alone = lab.ask([usual_curve, sample_call("a", 1790, 50), sample_call("b", 2150, 50)])
     expect alone[1].contains(`"id":"a","off_curve":[]`)
-    expect send("lab", [sequence_call("s", ["a", "b"])])[0].contains(`"id":"a","off_curve":["old"]`)
+    expect lab.ask([sequence_call("s", ["a", "b"])])[0].contains(`"id":"a","off_curve":["old"]`)
   })
 }
 
 test "a sample that's pushed off the curve is flagged, though its range stops short"
     with scenarios {
   with_server(() => {
+    var lab = Lab()
+
     // If the curve went on, the range of a would be 1861 to 2005.
-    _ = send("lab", [usual_curve, sample_call("a", 1790, 50), sample_call("b", 2060, 50)])
-    expect send("lab", [sequence_call("s", ["a", "b"])])[0]
+    _ = lab.ask([usual_curve, sample_call("a", 1790, 50), sample_call("b", 2060, 50)])
+    expect lab.ask([sequence_call("s", ["a", "b"])])[0]
       .contains(`"id":"a","off_curve":["old"],"ranges":[{"youngest":1869,"oldest":1997,`)
   })
 }
@@ -148,9 +133,10 @@ const ranges_at: List<(Text, Text)> = [
 
 test "a sample is answered at the probability that it asks for" with scenarios {
   with_server(() => {
-    _ = send("lab", [usual_curve])
+    var lab = Lab()
+    _ = lab.ask([usual_curve])
     for (probability, ranges) in ranges_at {
-      expect send("lab", [with_probability(sample_call(probability, 1000, 50), probability)])
+      expect lab.ask([with_probability(sample_call(probability, 1000, 50), probability)])
         == [`{"reply":"sample","id":"` + probability + `","off_curve":[],"ranges":` + ranges + `}`]
     }
   })
@@ -158,6 +144,7 @@ test "a sample is answered at the probability that it asks for" with scenarios {
 
 test "a sequence is answered at its own probability, and not at its sample's" with scenarios {
   with_server(() => {
+    var lab = Lab()
     cases = ranges_at + [("none", `[{"youngest":900,"oldest":1100,"probability":0.955572}]`)]
     sequences = cases.map(((probability, _)) => {
       call = sequence_call(probability, ["a"])
@@ -166,7 +153,7 @@ test "a sequence is answered at its own probability, and not at its sample's" wi
 
     sample = with_probability(sample_call("a", 1000, 50), "0.5")
     calls = if each(true, false) { sequences + [sample] } else { [sample] + sequences }
-    expect send("lab", [usual_curve] + calls)[2..] == cases.map(((id, ranges)) => {
+    expect lab.ask([usual_curve] + calls)[2..] == cases.map(((id, ranges)) => {
       `{"reply":"sequence","id":"`
         + id
         + `","samples":[`
@@ -179,7 +166,8 @@ test "a sequence is answered at its own probability, and not at its sample's" wi
 
 test "a phase that's sent before its samples is answered after them" with scenarios {
   with_server(() => {
-    expect send("lab", [
+    var lab = Lab()
+    expect lab.ask([
       curve_call(straight(0, 2000, error: 10)),
       phase_call("p", "samples", ["e", "d", "c", "b", "a"]),
       sample_call("a", 1062, 30),
@@ -188,7 +176,7 @@ test "a phase that's sent before its samples is answered after them" with scenar
       sample_call("d", 1004, 30),
     ]).map(id_of) == ["curve", "a", "b", "c", "d"]
 
-    [sample, phase] = send("lab", [sample_call("e", 987, 20)]) else panic("two replies are due")
+    [sample, phase] = lab.ask([sample_call("e", 987, 20)]) else panic("two replies are due")
     expect id_of(sample) == "e"
     expect phase.starts_with(`{"reply":"phase","id":"p","off_curve":[],`)
     expect phase.contains(`"start":[{"youngest":998,"oldest":1180,"probability":0.9545`)
@@ -202,7 +190,8 @@ test "a phase that's sent before its samples is answered after them" with scenar
 test "a phase that's too large is refused under its own id, and the connection goes on"
     with scenarios {
   with_server(() => {
-    replies = send("lab", [
+    var lab = Lab()
+    replies = lab.ask([
       curve_call(straight(0, 50_000, error: 10)),
       sample_call("a", 30_000, 100),
       sample_call("b", 20_000, 100),
@@ -213,13 +202,14 @@ test "a phase that's too large is refused under its own id, and the connection g
     message = "the window is 9609 to 30391, and a phase's samples times the square of its window's "
       + "years may be 1000000000"
     expect replies[4..] == [refusal("p", "over_limit", message)]
-    expect send("lab", [sample_call("d", 500, 50)])[0].starts_with(`{"reply":"sample","id":"d"`)
+    expect lab.ask([sample_call("d", 500, 50)])[0].starts_with(`{"reply":"sample","id":"d"`)
   })
 }
 
-// Sends a curve with these points and then the calls, and returns the replies to the calls.
-fn replies_on(connection: Str, points: List<Point>, calls: [Text]) -> List<Heard> {
-  send(connection, [curve_call(points)] + calls)[1..].map(line => json.decode<Heard>(line))
+// Sends a curve and then the calls on a new connection, and returns the replies to the calls.
+fn replies_on(points: List<Point>, calls: [Text]) -> List<Heard> {
+  var lab = Lab()
+  lab.ask([curve_call(points)] + calls)[1..].map(line => Heard(line))
 }
 
 fn printed(ranges: [Range]) -> Text {
@@ -230,7 +220,7 @@ fn printed(ranges: [Range]) -> Text {
 
 test "a sample's ranges are rounded outward, and keep their probability" with scenarios {
   with_server(() => {
-    replies = replies_on("lab", straight(0, 2000, error: 10), [
+    replies = replies_on(straight(0, 2000, error: 10), [
       with_round_to(sample_call("a", 1062, 30), "10"),
       with_round_to(sample_call("b", 1062, 30), "5"),
       with_round_to(sample_call("c", 1062, 30), "1"),
@@ -248,7 +238,7 @@ test "a sample's ranges are rounded outward, and keep their probability" with sc
 
 test "each peak is rounded, but never into the next" with scenarios {
   with_server(() => {
-    [apart, close] = replies_on("lab", three_peaks, [
+    [apart, close] = replies_on(three_peaks, [
       with_round_to(sample_call("a", 200, 10), "10"),
       with_round_to(sample_call("b", 275, 10), "10"),
     ]) else panic("two replies are due")
@@ -263,7 +253,6 @@ test "each peak is rounded, but never into the next" with scenarios {
 test "years below zero are rounded outward too" with scenarios {
   with_server(() => {
     replies = replies_on(
-      "lab",
       [(-200, 0.0, 5.0), (300, 500.0, 5.0)],
       [
         with_round_to(sample_call("a", 165, 10), "10"),
@@ -278,7 +267,7 @@ test "years below zero are rounded outward too" with scenarios {
 
 test "rounding stops at the curve's ends, and reaching one that way raises no flag" with scenarios {
   with_server(() => {
-    replies = replies_on("lab", straight(3, 97), [
+    replies = replies_on(straight(3, 97), [
       with_round_to(sample_call("a", 10, 1), "10"),
       with_round_to(sample_call("b", 90, 1), "10"),
       with_round_to(sample_call("c", 4, 1), "10"),
@@ -291,7 +280,7 @@ test "rounding stops at the curve's ends, and reaching one that way raises no fl
 
 test "a sequence is rounded by its own round_to, and not by its samples'" with scenarios {
   with_server(() => {
-    [a, b, c, rounded, exact] = replies_on("lab", straight(0, 2000, error: 10), [
+    [a, b, c, rounded, exact] = replies_on(straight(0, 2000, error: 10), [
       with_round_to(sample_call("a", 1100, 30), "10"),
       with_round_to(sample_call("b", 1190, 25), "10"),
       with_round_to(sample_call("c", 1010, 30), "10"),
@@ -311,7 +300,7 @@ test "a sequence is rounded by its own round_to, and not by its samples'" with s
 
 test "every list of ranges in a phase is rounded" with scenarios {
   with_server(() => {
-    phase = replies_on("lab", straight(0, 2000, error: 10), [
+    phase = replies_on(straight(0, 2000, error: 10), [
       sample_call("a", 1062, 30),
       sample_call("b", 1031, 25),
       sample_call("c", 987, 20),
@@ -334,7 +323,7 @@ test "a phase is rounded beyond its window, but not beyond the curve or its span
     ids: List<Text> = ["a", "b", "c"]
     call = with_round_to(with_probability(phase_call("p", field, ids), "1"), "10")
     calls = ids.map(id => sample_call(id, 50, 1)) + [call]
-    phase = replies_on("lab", straight(3, 97), calls)[3]
+    phase = replies_on(straight(3, 97), calls)[3]
 
     // The window is 46 to 54.
     expect phase.samples.flat_map(member => years_of(member.ranges)) == List.filled(3, (40, 60))
@@ -352,9 +341,7 @@ fn phase_between(youngest: Int, oldest: Int, call: Str, count: Size = 3) -> Hear
     sample_call("{at}", age, error)
   })
 
-  replies =
-    replies_on("{youngest}-{oldest}", straight(youngest, oldest, error: 10), samples + [call])
-  close("{youngest}-{oldest}")
+  replies = replies_on(straight(youngest, oldest, error: 10), samples + [call])
   expect replies[..count].all(reply => reply.reply == "sample" and reply.off_curve == [])
   replies[count]
 }
@@ -395,7 +382,7 @@ test "a phase is flagged at 1/59 as likely, but not at 1/131 or with more sample
 test "a call with a bad round_to is refused, and spoils a sequence that names it" with scenarios {
   round_to = each("0", "2", "-5", "100", "2.5", `"10"`, "null")
   with_server(() => {
-    replies = replies_on("lab", straight(0, 2000, error: 10), [
+    replies = replies_on(straight(0, 2000, error: 10), [
       with_round_to(sample_call("a", 1062, 50), round_to),
       with_round_to(sequence_call("s", ["x"]), round_to),
       with_round_to(phase_call("p", "samples", ["x", "y", "z"]), round_to),
@@ -406,23 +393,24 @@ test "a call with a bad round_to is refused, and spoils a sequence that names it
   })
 }
 
-fn id_of(reply: Str) -> Text { json.parse(reply).at("id").text() }
-
 test "laboratories that use the same ids at once each get their own replies, once" with scenarios {
   with_server(() => {
-    batches = simulate(only: [], () => tasks.map_index(3, lab => send("lab-{lab}", [
-      usual_curve,
-      sequence_call("s", ["a", "b"]),
-      sequence_call("t", ["a"]),
-      sample_call("b", 300, 50),
-      sample_call("a", 1000 + lab, 50),
-      sample_call("d", 500, 50),
-    ])))
+    batches = simulate(only: [], () => tasks.map_index(3, number => {
+      var lab = Lab()
+      replies = lab.ask([
+        usual_curve,
+        sequence_call("s", ["a", "b"]),
+        sequence_call("t", ["a"]),
+        sample_call("b", 300, 50),
+        sample_call("a", 1000 + number, 50),
+        sample_call("d", 500, 50),
+      ])
+      (replies + lab.read()).sorted_by(id_of)
+    }))
 
-    for lab, replies in batches {
-      all_replies = (replies + send("lab-{lab}", [])).sorted_by(id_of)
-      expect all_replies.map(id_of) == ["a", "b", "curve", "d", "s", "t"]
-      expect all_replies.filter(reply => reply.contains(`"youngest":` + "{900 + lab},")).map(id_of)
+    for number, replies in batches {
+      expect replies.map(id_of) == ["a", "b", "curve", "d", "s", "t"]
+      expect replies.filter(reply => reply.contains(`"youngest":` + "{900 + number},")).map(id_of)
         == ["a", "s", "t"]
     }
   })
@@ -430,11 +418,12 @@ test "laboratories that use the same ids at once each get their own replies, onc
 
 test "a refused call leaves the connection open" with scenarios {
   with_server(() => {
-    expect send("lab", [`{"id":"a","call":"curve","points":[]}`])
+    var lab = Lab()
+    expect lab.ask([`{"id":"a","call":"curve","points":[]}`])
       == [refusal("a", "bad_curve", "a curve needs at least two points")]
-    expect send("lab", [`{"id":"b","call":"curve"}`])
+    expect lab.ask([`{"id":"b","call":"curve"}`])
       == [refusal("b", "bad_call", `\"points\": is needed`)]
-    expect send("lab", [usual_curve, usual_curve])
+    expect lab.ask([usual_curve, usual_curve])
       == [curve_reply, refusal("curve", "duplicate_id", "an earlier call has this id")]
   })
 }
@@ -442,7 +431,8 @@ test "a refused call leaves the connection open" with scenarios {
 test "a line with no id closes the connection" with scenarios {
   line = each("hello", "[]", `{"call":"curve"}`, `{"id":7}`, `{"id":""}`)
   with_server(() => {
-    replies = send("lab", [line, usual_curve])
+    var lab = Lab()
+    replies = lab.ask([line, usual_curve])
     expect replies[0].starts_with(`{"reply":"refused","code":"bad_line"`)
     expect replies[1..] == ["closed"]
   })
@@ -450,10 +440,11 @@ test "a line with no id closes the connection" with scenarios {
 
 test "a shutdown tells an idle client at once, and ends when that closes" with scenarios {
   with_server(() => {
-    expect send("lab", [usual_curve]) == [curve_reply]
+    var lab = Lab()
+    expect lab.ask([usual_curve]) == [curve_reply]
     elapsed = during_shutdown(() => {
-      expect send("lab", []) == [shutdown_reply, "closed"]
-      close("lab")
+      expect lab.read() == [shutdown_reply, "closed"]
+      lab.close()
     })
 
     expect elapsed < 1s
@@ -462,9 +453,10 @@ test "a shutdown tells an idle client at once, and ends when that closes" with s
 
 test "a sequence that's waiting at a shutdown is told what it lacked" with scenarios {
   with_server(() => {
-    _ = send("lab", [usual_curve, sequence_call("s", ["a", "b", "d"]), sample_call("b", 500, 50)])
+    var lab = Lab()
+    _ = lab.ask([usual_curve, sequence_call("s", ["a", "b", "d"]), sample_call("b", 500, 50)])
     send_sigterm()
-    expect send("lab", [])
+    expect lab.read()
       == [refusal("s", "incomplete_sequence", "never received a, d"), shutdown_reply, "closed"]
   })
 }
@@ -472,9 +464,10 @@ test "a sequence that's waiting at a shutdown is told what it lacked" with scena
 test "every sequence that's waiting at a shutdown is refused, and not just the first"
     with scenarios {
   with_server(() => {
-    _ = send("lab", [usual_curve, sequence_call("s", ["a"]), sequence_call("t", ["b"])])
+    var lab = Lab()
+    _ = lab.ask([usual_curve, sequence_call("s", ["a"]), sequence_call("t", ["b"])])
     send_sigterm()
-    expect send("lab", []) == [
+    expect lab.read() == [
       refusal("s", "incomplete_sequence", "never received a"),
       refusal("t", "incomplete_sequence", "never received b"),
       shutdown_reply,
@@ -486,30 +479,28 @@ test "every sequence that's waiting at a shutdown is refused, and not just the f
 test "a phase that's waiting at a shutdown is told what it lacked" with scenarios {
   field = each("samples", "deepest_first")
   with_server(() => {
-    _ = send("lab", [
-      usual_curve,
-      phase_call("p", field, ["a", "b", "d"]),
-      sample_call("b", 500, 50),
-    ])
+    var lab = Lab()
+    _ = lab.ask([usual_curve, phase_call("p", field, ["a", "b", "d"]), sample_call("b", 500, 50)])
     send_sigterm()
-    expect send("lab", [])
+    expect lab.read()
       == [refusal("p", "incomplete_sequence", "never received a, d"), shutdown_reply, "closed"]
   })
 }
 
 // Sends the lines after a delay, and returns all that arrives until the connection ends.
-fn send_last(connection: Str, delay_ms: Int, lines: [Text]) -> List<Text> {
+fn Lab.send_last(edit self, delay_ms: Int, lines: [Text]) -> List<Text> {
   _ = tasks.sleep(Duration.from_ms(delay_ms))
-  received = send(connection, lines)
-  if received.has("closed") { received } else { received + send(connection, []) }
+  received = @ask(lines)
+  if received.has("closed") { received } else { received + @read() }
 }
 
 test "a client whose sample crosses a shutdown is told of the shutdown" with scenarios {
   with_server(() => {
-    _ = send("lab", [usual_curve])
-    (_, replies) = simulate(
+    var lab = Lab()
+    _ = lab.ask([usual_curve])
+    (replies, _) = simulate(
       only: [],
-      () => tasks.all(() => send_sigterm(), () => send_last("lab", 2, [sample_call("a", 500, 50)])),
+      () => tasks.all(() => lab.send_last(2, [sample_call("a", 500, 50)]), () => send_sigterm()),
     )
 
     expect replies.last_items(2) == [shutdown_reply, "closed"]
@@ -518,11 +509,12 @@ test "a client whose sample crosses a shutdown is told of the shutdown" with sce
 
 test "a sequence waits through an hour of silence, and is then refused" with scenarios {
   with_server(() => {
-    _ = send("lab", [usual_curve, sequence_call("s", ["a"])])
+    var lab = Lab()
+    _ = lab.ask([usual_curve, sequence_call("s", ["a"])])
     wait(59m)
-    expect send("lab", []) == []
+    expect lab.read() == []
     wait(2m)
-    expect send("lab", []) == [
+    expect lab.read() == [
       refusal("s", "incomplete_sequence", "never received a"),
       `{"reply":"refused","code":"idle","message":"the connection was silent for too long"}`,
       "closed",
@@ -532,10 +524,11 @@ test "a sequence waits through an hour of silence, and is then refused" with sce
 
 test "every waiting sequence is refused when a client falls silent" with scenarios {
   with_server(() => {
-    _ = send("lab", [usual_curve, sequence_call("s", ["a"]), sequence_call("t", ["a"])])
-    _ = write_bytes("lab", each("", `{"id":"a",`).bytes, 1s)
+    var lab = Lab()
+    _ = lab.ask([usual_curve, sequence_call("s", ["a"]), sequence_call("t", ["a"])])
+    lab.send_text(each("", `{"id":"a",`))
     wait(61m)
-    replies = send("lab", [])
+    replies = lab.read()
     expect replies[..2]
       == ["s", "t"].map(id => refusal(id, "incomplete_sequence", "never received a"))
     expect replies[2].contains(`"code":"idle"`) and replies[3..] == ["closed"]
@@ -544,12 +537,13 @@ test "every waiting sequence is refused when a client falls silent" with scenari
 
 test "a client that stalls partway through a line is dropped after a minute" with scenarios {
   with_server(() => {
-    _ = send("lab", [usual_curve, sequence_call("s", ["a"])])
-    _ = write_bytes("lab", `{"id":"a",`, 1s)
-    wait(55s)
-    expect send("lab", []) == []
+    var lab = Lab()
+    _ = lab.ask([usual_curve, sequence_call("s", ["a"])])
+    lab.send_text(`{"id":"a",`)
+    wait(56s)
+    expect lab.read() == []
     wait(10s)
-    expect send("lab", []) == [
+    expect lab.read() == [
       refusal("s", "incomplete_sequence", "never received a"),
       `{"reply":"refused","code":"idle","message":"the connection was silent for too long"}`,
       "closed",
@@ -559,8 +553,8 @@ test "a client that stalls partway through a line is dropped after a minute" wit
 
 test "the calls before a bad line are still answered" with scenarios {
   with_server(() => {
-    replies =
-      send("lab", [usual_curve, sample_call("a", 500, 50), sequence_call("s", ["a"]), "oops"])
+    var lab = Lab()
+    replies = lab.ask([usual_curve, sample_call("a", 500, 50), sequence_call("s", ["a"]), "oops"])
     expect replies[2].starts_with(`{"reply":"sequence","id":"s"`)
     expect replies[3].contains("bad_line")
     expect replies[4..] == ["closed"]
@@ -611,26 +605,6 @@ fn DrawnCall.line(self) -> Text {
   }
 
   if @probability is some(probability) { with_probability(call, "{probability}") } else { call }
-}
-
-// Any reply, or one sample of a group's, as a client reads it.
-data Heard is Json {
-  id: Text = "",
-  reply: Text = "",
-  code: Text = "",
-  off_curve: List<Text> = [],
-  ranges: List<Range> = [],
-  agreement: Agreement = -1,
-  start: List<Range> = [],
-  end: List<Range> = [],
-  duration: List<DurationRange> = [],
-  samples: List<Heard> = [],
-}
-
-fn Heard.durations(self) -> List<Range> {
-  @duration.map(range => {
-    Range { youngest: range.shortest, oldest: range.longest, probability: range.probability }
-  })
 }
 
 // Checks the reply to a call that was the first with its id. `firsts` has all such calls.
@@ -697,23 +671,23 @@ fn Heard.expect_phase(self, curve: [Dated], dated: [Dated], is_ordered: Bool, wa
 test "two laboratories at once get the model's reply to each call, once" (seed: u32)
     with scenarios {
   var rng = random.new(seed)
-  labs = List.filled_by(2, _ => {
+  batches = List.filled_by(2, _ => {
     curve = List.filled_by(40, year => (4 * year + rng.below(50), rng.below(8)))
     (curve, draw_calls(edit rng))
   })
 
   with_server(() => {
-    received = tasks.map_index(labs.size, lab => {
-      (curve, calls) = labs[lab]
+    received = tasks.map(batches, ((curve, calls)) => {
+      var lab = Lab()
 
       // The bad line ends the connection, which settles the sequences that are still waiting.
-      send("lab-{lab}", [curve_call(points_of(curve))] + calls.map(call => call.line()) + ["end"])
+      lab.ask([curve_call(points_of(curve))] + calls.map(call => call.line()) + ["end"])
     })
 
-    for lab, (curve, calls) in labs {
-      lines = received[lab]
+    for at, (curve, calls) in batches {
+      lines = received[at]
       expect lines.size == calls.size + 3 and lines.last() == "closed"
-      replies = lines[1..=calls.size].map(line => json.decode<Heard>(line))
+      replies = lines[1..=calls.size].map(line => Heard(line))
 
       var firsts = Map<Text, DrawnCall>()
       for call in calls { _ = firsts.get_or_insert(call.id, call) }
@@ -763,8 +737,8 @@ test "round_to changes only the ends of its own call's ranges, as the model does
   rounding = List.filled_by(calls.size, at => with_round_to(plain[at], "{steps[at]}"))
 
   with_server(() => {
-    exact = replies_on("plain", points, plain)
-    rounded = replies_on("rounding", points, rounding)
+    exact = replies_on(points, plain)
+    rounded = replies_on(points, rounding)
     expected = exact.map(reply => {
       first = calls.find_where(call => call.id == reply.id) else panic("a reply has a call's id")
       reply.rounded(steps[first], youngest, oldest)
@@ -786,12 +760,13 @@ test "whenever a shutdown comes, each call that was taken is answered before the
   delay_ms = rng.below(6)
 
   with_server(() => {
-    early = send("lab", [usual_curve] + lines[..early_count])[1..]
-    (_, late) = simulate(
+    var lab = Lab()
+    early = lab.ask([usual_curve] + lines[..early_count])[1..]
+    (late, _) = simulate(
       only: [],
       () => tasks.all(
+        () => lab.send_last(delay_ms, lines[early_count..sent_count]),
         () => send_sigterm(),
-        () => send_last("lab", delay_ms, lines[early_count..sent_count]),
       ),
     )
 
@@ -802,59 +777,15 @@ test "whenever a shutdown comes, each call that was taken is answered before the
   })
 }
 
-// A client that only reads when it's told to. It sends a curve, and then samples of 1000±20.
-type Lab { socket: net.Conn, sample_count: Size = 0, received: List<u8> = [] }
-
-fn Lab.new() -> Lab {
-  lab = Lab { socket: net.connect("127.0.0.1", scenarios.port) }
-  lab.send_text(curve_call(straight(0, 2000, error: 10)) + "\n")
-  lab
-}
-
-fn Lab.send_text(self, text: Str) { expect Net.write(@socket, text) is :sent }
-
-fn Lab.send_samples(edit self, count: Size) {
-  @send_text(numbered_samples(@sample_count, count).map(call => call + "\n").join(""))
-  @sample_count += count
-}
-
-// Reads what has arrived, up to about this many replies.
-fn Lab.read_some(edit self, count: Size) {
-  expect Net.read_some(@socket, edit @received, count * sample_reply(0).size) is not :broken
-}
-
-fn sample_reply(number: Int) -> Text {
-  `{"reply":"sample","id":"s`
-    + "{number}"
-    + `","off_curve":[],`
-    + `"ranges":[{"youngest":955,"oldest":1045,"probability":0.958148}]}`
-}
-
-// Reads to the end of the stream, which has to have the replies to the curve and to the first
-// `count` samples. Returns the codes of the refusals that follow those.
-fn Lab.read_to_end(edit self, count: Size) -> List<Text> {
-  var outcome = Net.read.ok(0)
-  while outcome is :ok(_) {
-    outcome = tasks.limit_waits(1m, () => Net.read(@socket, edit @received, 1 << 16))
-  }
-
-  expect outcome is :closed and @received.ends_with("\n")
-  text = @received.utf8_lossy()
-  lines = text.lines()
-  expect lines.size > count and lines[0] == curve_reply
-  for number in 0..count { expect lines[number + 1] == sample_reply(number) }
-  lines[count + 1..].map(line => json.decode<Heard>(line).code)
-}
-
 test "a client that sends steadily, and reads afterward, gets every reply" with scenarios {
   with_server(() => {
-    var lab = Lab()
+    var lab = Lab.with_samples(0)
     for _ in 0..150 {
       lab.send_samples(100)
       wait(1s)
     }
 
-    Net.shutdown(lab.socket)
+    lab.stop_sending()
     expect lab.read_to_end(15_000) == []
   })
 }
@@ -862,65 +793,34 @@ test "a client that sends steadily, and reads afterward, gets every reply" with 
 test "a client that reads slowly, or only after a silence, gets every reply" with scenarios {
   (count, pace, seconds) = each((5000, 5, 150), (20_000, 0, 130))
   with_server(() => {
-    var lab = Lab()
-    lab.send_samples(count)
+    var lab = Lab.with_samples(count)
     for _ in 0..seconds {
       wait(1s)
       lab.read_some(pace)
     }
 
-    Net.shutdown(lab.socket)
+    lab.stop_sending()
     expect lab.read_to_end(count) == []
   })
-}
-
-// Sends, reads and waits at random, and takes exactly this long.
-fn Lab.dawdle(edit self, edit rng: random.Rng, time: Duration) {
-  var seconds_left = time.seconds()
-  for _ in 0..rng.below(6) {
-    if rng.chance(0.5) { @send_samples(rng.between(1, 400)) }
-    if rng.chance(0.5) { @read_some(rng.between(1, 100)) }
-    seconds = rng.between(0, seconds_left)
-    wait(Duration.from_seconds(seconds), jumps: 10)
-    seconds_left -= seconds
-  }
-
-  wait(Duration.from_seconds(seconds_left), jumps: 10)
-}
-
-// A simulated connection holds about 500 replies, so larger batches make the server's writes wait.
-fn draw_lab(edit rng: random.Rng) -> Lab {
-  var lab = Lab()
-  lab.send_samples(rng.between(1, if rng.chance(0.5) { 400 } else { 1200 }))
-  lab
 }
 
 test "however a client sends, reads and waits, it has an hour to read every reply" (seed: u32)
     with scenarios {
   var rng = random.new(seed)
   with_server(() => {
-    var lab = draw_lab(edit rng)
+    var lab = Lab.with_drawn_samples(edit rng)
     lab.dawdle(edit rng, 3599s)
-    Net.shutdown(lab.socket)
+    lab.stop_sending()
     expect lab.read_to_end(lab.sample_count) == []
   })
 }
 
 test "a client whose replies are backed up for over an hour is cut off" with scenarios {
   with_server(() => {
-    var lab = Lab()
-    lab.send_samples(1000)
+    var lab = Lab.with_samples(1000)
     wait(62m)
-    expect Net.write(lab.socket, "\n") is :closed
+    expect lab.is_cut_off()
   })
-}
-
-// Sends a sample after each of these pauses.
-fn Lab.send_samples_after(edit self, pauses: [Duration]) {
-  for pause in pauses {
-    wait(pause)
-    @send_samples(1)
-  }
 }
 
 // Runs the client's steps after a SIGTERM, and returns how long the server took to exit cleanly.
@@ -939,8 +839,7 @@ fn during_shutdown(steps: fn()) -> Duration {
 test "a call that's too late for a shutdown gets no reply, and costs none" with scenarios {
   pauses: List<Duration> = each([4s], [500ms] + List.filled(19, 200ms))
   with_server(() => {
-    var lab = Lab()
-    lab.send_samples(400)
+    var lab = Lab.with_samples(400)
     wait(1s)
     _ = during_shutdown(() => {
       lab.send_samples_after(pauses)
@@ -953,11 +852,10 @@ test "a call that's too late for a shutdown gets no reply, and costs none" with 
 test "a client that neither reads nor closes can't hold up a shutdown" with scenarios {
   count = each(1, 20_000)
   with_server(() => {
-    var lab = Lab()
-    lab.send_samples(count)
+    var lab = Lab.with_samples(count)
     wait(1s)
     expect during_shutdown(() => {}) <= 30s
-    Net.close(lab.socket)
+    lab.close()
   })
 }
 
@@ -967,9 +865,8 @@ test "calls after a line that ends the connection are ignored, and cost no reply
   (line, code) = each((nan_line, "bad_line"), (overlong_line(), "over_limit"))
   pauses: List<Duration> = each([4s], [40s], List.filled(2000, 10ms))
   with_server(() => {
-    var lab = Lab()
-    lab.send_samples(count)
-    lab.send_text(line + "\n")
+    var lab = Lab.with_samples(count)
+    lab.send([line])
     lab.send_samples_after(pauses)
     wait(1s)
     expect lab.read_to_end(count) == [code]
@@ -983,13 +880,13 @@ test "however a connection ends, its client has an hour to read all that it's ow
   var rng = random.new(seed)
   ending = Ending.all[rng.below(Ending.all.size)]
   with_server(() => {
-    var lab = draw_lab(edit rng)
+    var lab = Lab.with_drawn_samples(edit rng)
     count = lab.sample_count
 
     // The server only notices a silence once it has written every reply.
     if ending is :stall | :silence {
       wait(1s)
-      while lab.received.size < (count - 400) * sample_reply(count).size {
+      while lab.received.size < (count - 400) * numbered_reply(count).size {
         lab.read_some(100)
         wait(10ms)
       }
@@ -997,15 +894,15 @@ test "however a connection ends, its client has an hour to read all that it's ow
 
     codes: List<Text> = match ending {
       :half_close => {
-        Net.shutdown(lab.socket)
+        lab.stop_sending()
         []
       }
       :bad_line => {
-        lab.send_text(nan_line + "\n")
+        lab.send([nan_line])
         ["bad_line"]
       }
       :overlong_line => {
-        lab.send_text(overlong_line() + "\n")
+        lab.send([overlong_line()])
         ["over_limit"]
       }
       :stall => {
@@ -1032,9 +929,9 @@ test "whatever a client does in a shutdown, it gets its replies, and the server 
   closes = rng.chance(0.5)
   delay = Duration.from_seconds(rng.between(1, 24))
   with_server(() => {
-    var lab = draw_lab(edit rng)
+    var lab = Lab.with_drawn_samples(edit rng)
     count = lab.sample_count
-    if is_refused { lab.send_text(nan_line + "\n") }
+    if is_refused { lab.send([nan_line]) }
     wait(1s)
 
     elapsed = during_shutdown(() => {
@@ -1047,7 +944,7 @@ test "whatever a client does in a shutdown, it gets its replies, and the server 
         expect codes.last() == "shutting_down" and codes.count(code => code != "") == 1
       }
 
-      if closes { Net.close(lab.socket) }
+      if closes { lab.close() }
     })
 
     expect elapsed <= if closes { delay + 1s } else { 30s }
@@ -1056,14 +953,14 @@ test "whatever a client does in a shutdown, it gets its replies, and the server 
 
 test "a refused client that never closes is cut off after its hour" with scenarios {
   with_server(() => {
-    var lab = Lab()
-    lab.send_text(nan_line + "\n")
+    var lab = Lab.with_samples(0)
+    lab.send([nan_line])
     for _ in 0..62 {
-      _ = Net.write(lab.socket, "\n")
+      _ = lab.is_cut_off()
       wait(1m)
     }
 
-    expect Net.write(lab.socket, "\n") is :closed
+    expect lab.is_cut_off()
   })
 }
 
@@ -1082,16 +979,17 @@ fn serve_one_at_a_time() -> u8 {
 test "a full server takes a refused client's place, once its replies are delivered" with scenarios {
   scenarios.run(serve_one_at_a_time, () => {
     wait(1s)
-    var lab = Lab()
-    lab.send_samples(1000)
-    lab.send_text(nan_line + "\n")
+    var lab = Lab.with_samples(1000)
+    lab.send([nan_line])
     wait(10m)
-    expect send("early", [usual_curve])[0].contains(`"code":"server_full"`)
+    var early = Lab()
+    expect early.ask([usual_curve])[0].contains(`"code":"server_full"`)
 
     // It reads everything, but doesn't close.
     expect lab.read_to_end(1000) == ["bad_line"]
     wait(15s)
-    expect send("late", [usual_curve]) == [curve_reply]
-    Net.close(lab.socket)
+    var late = Lab()
+    expect late.ask([usual_curve]) == [curve_reply]
+    lab.close()
   })
 }
