@@ -1,14 +1,14 @@
 // These tests run the real main on a simulated network and clock.
 import random
 import tasks
+import server/listener
 import server/scenarios { checkpoint, send_sigterm, wait }
-import ./curve { Point }
-import ./helpers { points_of, years_of }
+import ./helpers { years_of }
 import ./model { Dated }
-import ./order { Order }
-import ./protocol { DurationRange, GroupKind }
 import ./ranges { Range }
-import ./scenes/lab { Lab, usual_curve, with_server }
+import ./talk
+import ./scenes/drawn_calls { draw_calls }
+import ./scenes/lab { Lab, replies_on, usual_curve, with_server }
 import ./scenes/replies { Heard, curve_reply, id_of, numbered_reply, refusal, shutdown_reply }
 import /test/calls {
   curve_call, nan_line, overlong_line, phase_call, sample_call, sequence_call, with_probability,
@@ -204,12 +204,6 @@ test "a phase that's too large is refused under its own id, and the connection g
     expect replies[4..] == [refusal("p", "over_limit", message)]
     expect lab.ask([sample_call("d", 500, 50)])[0].starts_with(`{"reply":"sample","id":"d"`)
   })
-}
-
-// Sends a curve and then the calls on a new connection, and returns the replies to the calls.
-fn replies_on(points: List<Point>, calls: [Text]) -> List<Heard> {
-  var lab = Lab()
-  lab.ask([curve_call(points)] + calls)[1..].map(line => Heard(line))
 }
 
 fn printed(ranges: [Range]) -> Text {
@@ -558,194 +552,6 @@ test "the calls before a bad line are still answered" with scenarios {
     expect replies[2].starts_with(`{"reply":"sequence","id":"s"`)
     expect replies[3].contains("bad_line")
     expect replies[4..] == ["closed"]
-  })
-}
-
-type Ask = sample(Dated) | group(GroupKind, List<Text>) | garbled
-data DrawnCall { id: Text, ask: Ask, probability: F64? }
-
-// Draws ten samples, some of them garbled or off the curve, eight sequences and six phases, in any
-// order. A few ids are repeated, and a few names are repeated, never sent or not those of samples.
-fn draw_calls(edit rng: random.Rng) -> List<DrawnCall> {
-  var calls = List<DrawnCall>()
-  for at in 0..24 {
-    var ask = Ask.sample((rng.between(-50, 260), rng.between(8, 16)))
-    if at >= 18 {
-      order = if rng.chance(0.5) { Order.unknown } else { :deepest_first }
-      ask = :group(:phase(order), draw_names(edit rng, if at == 18 { 2 } else { 3 }, 4))
-    } else if at >= 10 {
-      ask = :group(:sequence, draw_names(edit rng, 1, 3))
-    }
-
-    calls.push(DrawnCall {
-      id: "{if rng.chance(0.05) { rng.below(24) } else { at }}",
-      ask: if rng.chance(0.05) { :garbled } else { ask },
-      probability: if rng.chance(0.2) { none } else { F64(rng.between(1, 1000)) / 1000 },
-    })
-  }
-
-  rng.shuffle(edit calls)
-  calls
-}
-
-fn draw_names(edit rng: random.Rng, fewest: Size, most: Size) -> List<Text> {
-  List.filled_by(
-    rng.between(fewest, most),
-    _ => "{rng.below(if rng.chance(0.9) { 10 } else { 26 })}",
-  )
-}
-
-fn DrawnCall.line(self) -> Text {
-  call = match @ask {
-    :sample((age, error)) => sample_call(@id, age, error)
-    :group(:sequence, names) => sequence_call(@id, names)
-    :group(:phase(:unknown), names) => phase_call(@id, "samples", names)
-    :group(:phase(:deepest_first), names) => phase_call(@id, "deepest_first", names)
-    :garbled => `{"id":"` + @id + `","call":"sample"}`
-  }
-
-  if @probability is some(probability) { with_probability(call, "{probability}") } else { call }
-}
-
-// Checks the reply to a call that was the first with its id. `firsts` has all such calls.
-fn Heard.expect_answers(self, call: DrawnCall, firsts: Map<Text, DrawnCall>, curve: [Dated]) {
-  wanted = call.probability else 0.954
-  match call.ask {
-    :garbled => expect @code == "bad_call"
-    :sample(sample) if model.misses(curve, sample) => expect @code == "off_curve"
-    :sample(sample) => {
-      expect @reply == "sample"
-      model.expect_likeliest(@ranges, model.alone(curve, sample), wanted)
-      expect @off_curve == model.flags(curve, sample, @ranges, [])
-    }
-    :group(kind, names) => {
-      arrived = names.filter_map(name => firsts.get(name)?.ask)
-      dated = arrived.filter_map(ask => {
-        if ask is :sample(sample) and not model.misses(curve, sample) { sample } else { none }
-      })
-
-      if Set.of(names).size < names.size or (kind is :phase(_) and names.size < 3) {
-        expect @code == "bad_call"
-      } else if dated.size < arrived.size {
-        expect @code == "bad_member"
-      } else if dated.size < names.size {
-        expect @code == "incomplete_sequence"
-      } else if kind is not :phase(:unknown) and not model.is_possible(curve, dated) {
-        expect @code == "impossible_sequence"
-      } else {
-        expect @samples.map(member => member.id) == names
-        match kind {
-          :sequence => @expect_sequence(curve, dated, wanted)
-          :phase(order) => @expect_phase(curve, dated, order is :deepest_first, wanted)
-        }
-      }
-    }
-  }
-}
-
-fn Heard.expect_sequence(self, curve: [Dated], dated: [Dated], wanted: F64) {
-  expect @reply == "sequence"
-  for at, probabilities in model.in_sequence(curve, dated) {
-    member = @samples[at]
-    model.expect_likeliest(member.ranges, probabilities, wanted)
-    model.expect_agreement(member.agreement, model.alone(curve, dated[at]), probabilities)
-    pushed = model.pushed_off(curve, dated, at)
-    expect member.off_curve == model.flags(curve, dated[at], member.ranges, pushed)
-  }
-}
-
-fn Heard.expect_phase(self, curve: [Dated], dated: [Dated], is_ordered: Bool, wanted: F64) {
-  expect @reply == "phase"
-
-  expected = model.in_phase(curve, dated, is_ordered)
-  expect @off_curve == model.phase_flags(curve, dated, expected, @start + @end)
-  model.expect_likeliest(@start, expected.start, wanted)
-  model.expect_likeliest(@end, expected.end, wanted)
-  model.expect_likeliest(@durations(), expected.duration, wanted)
-  for at, member in @samples {
-    model.expect_likeliest(member.ranges, expected.samples[at], wanted)
-    model.expect_agreement(member.agreement, model.alone(curve, dated[at]), expected.samples[at])
-  }
-}
-
-test "two laboratories at once get the model's reply to each call, once" (seed: u32)
-    with scenarios {
-  var rng = random.new(seed)
-  batches = List.filled_by(2, _ => {
-    curve = List.filled_by(40, year => (4 * year + rng.below(50), rng.below(8)))
-    (curve, draw_calls(edit rng))
-  })
-
-  with_server(() => {
-    received = tasks.map(batches, ((curve, calls)) => {
-      var lab = Lab()
-
-      // The bad line ends the connection, which settles the sequences that are still waiting.
-      lab.ask([curve_call(points_of(curve))] + calls.map(call => call.line()) + ["end"])
-    })
-
-    for at, (curve, calls) in batches {
-      lines = received[at]
-      expect lines.size == calls.size + 3 and lines.last() == "closed"
-      replies = lines[1..=calls.size].map(line => Heard(line))
-
-      var firsts = Map<Text, DrawnCall>()
-      for call in calls { _ = firsts.get_or_insert(call.id, call) }
-      for id, call in firsts {
-        own = replies.filter(reply => reply.id == id)
-        expect own.size == calls.count(other => other.id == id)
-        answers = own.filter(reply => reply.code != "duplicate_id")
-        expect answers.size == 1
-        answers[0].expect_answers(call, firsts, curve)
-      }
-    }
-  })
-}
-
-// The same reply, with each list of ranges rounded by the model.
-fn Heard.rounded(self, step: Int, youngest: Int, oldest: Int) -> Heard {
-  duration = model.rounded(@durations(), step, 0, oldest - youngest).map(range => {
-    DurationRange {
-      shortest: range.youngest,
-      longest: range.oldest,
-      probability: range.probability,
-    }
-  })
-
-  Heard {
-    ..self,
-    ranges: model.rounded(@ranges, step, youngest, oldest),
-    start: model.rounded(@start, step, youngest, oldest),
-    end: model.rounded(@end, step, youngest, oldest),
-    duration,
-    samples: @samples.map(member => member.rounded(step, youngest, oldest)),
-  }
-}
-
-test "round_to changes only the ends of its own call's ranges, as the model does" (seed: u32)
-    with scenarios {
-  var rng = random.new(seed)
-  youngest = rng.between(-60, 20)
-  oldest = youngest + rng.between(30, 50)
-  points = List<Point>.filled_by(oldest - youngest + 1, at => {
-    (youngest + at, F64(4 * at + rng.below(50)), 3.0)
-  })
-
-  calls = draw_calls(edit rng)
-  steps = calls.map(_ => [1, 5, 10][rng.below(3)])
-  plain = calls.map(call => call.line())
-  rounding = List.filled_by(calls.size, at => with_round_to(plain[at], "{steps[at]}"))
-
-  with_server(() => {
-    exact = replies_on(points, plain)
-    rounded = replies_on(points, rounding)
-    expected = exact.map(reply => {
-      first = calls.find_where(call => call.id == reply.id) else panic("a reply has a call's id")
-      reply.rounded(steps[first], youngest, oldest)
-    })
-
-    expect rounded.sorted_by(reply => (reply.id[..], reply.code[..]))
-      == expected.sorted_by(reply => (reply.id[..], reply.code[..]))
   })
 }
 

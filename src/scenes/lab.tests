@@ -4,6 +4,7 @@ import net
 import random
 import tasks
 import server/scenarios { wait }
+import ../curve { Point }
 import ../main
 import ./replies { Heard, curve_reply, numbered_reply }
 import /test/calls { curve_call, numbered_samples }
@@ -62,6 +63,12 @@ pub fn Lab.close(self) { Net.close(@socket) }
 
 // Sends a blank line, and returns whether the server had dropped the connection.
 pub fn Lab.is_cut_off(self) -> Bool { Net.write(@socket, "\n") is :closed }
+
+// Sends a curve and then the calls on a new connection, and returns the replies to the calls.
+pub fn replies_on(points: List<Point>, calls: [Text]) -> List<Heard> {
+  var lab = Lab()
+  lab.ask([curve_call(points)] + calls)[1..].map(line => Heard(line))
+}
 
 // The rest of this file is for scenes in which a large batch is read late.
 
