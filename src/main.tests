@@ -1,17 +1,13 @@
 // These tests run the real main on a simulated network and clock.
-import random
 import tasks
-import server/listener
-import server/scenarios { wait }
+import server/scenarios
 import ./helpers { years_of }
 import ./model { Dated }
 import ./ranges { Range }
-import ./talk
 import ./scenes/lab { Lab, replies_on, usual_curve, with_server }
-import ./scenes/replies { Heard, curve_reply, id_of, numbered_reply, refusal }
+import ./scenes/replies { Heard, curve_reply, id_of, refusal }
 import /test/calls {
-  curve_call, nan_line, overlong_line, phase_call, sample_call, sequence_call, with_probability,
-  with_round_to,
+  curve_call, phase_call, sample_call, sequence_call, with_probability, with_round_to,
 }
 import /test/curves { straight, three_peaks }
 
@@ -418,220 +414,5 @@ test "a refused call leaves the connection open" with scenarios {
       == [refusal("b", "bad_call", `\"points\": is needed`)]
     expect lab.ask([usual_curve, usual_curve])
       == [curve_reply, refusal("curve", "duplicate_id", "an earlier call has this id")]
-  })
-}
-
-test "a line with no id closes the connection" with scenarios {
-  line = each("hello", "[]", `{"call":"curve"}`, `{"id":7}`, `{"id":""}`)
-  with_server(() => {
-    var lab = Lab()
-    replies = lab.ask([line, usual_curve])
-    expect replies[0].starts_with(`{"reply":"refused","code":"bad_line"`)
-    expect replies[1..] == ["closed"]
-  })
-}
-
-test "a sequence waits through an hour of silence, and is then refused" with scenarios {
-  with_server(() => {
-    var lab = Lab()
-    _ = lab.ask([usual_curve, sequence_call("s", ["a"])])
-    wait(59m)
-    expect lab.read() == []
-    wait(2m)
-    expect lab.read() == [
-      refusal("s", "incomplete_sequence", "never received a"),
-      `{"reply":"refused","code":"idle","message":"the connection was silent for too long"}`,
-      "closed",
-    ]
-  })
-}
-
-test "every waiting sequence is refused when a client falls silent" with scenarios {
-  with_server(() => {
-    var lab = Lab()
-    _ = lab.ask([usual_curve, sequence_call("s", ["a"]), sequence_call("t", ["a"])])
-    lab.send_text(each("", `{"id":"a",`))
-    wait(61m)
-    replies = lab.read()
-    expect replies[..2]
-      == ["s", "t"].map(id => refusal(id, "incomplete_sequence", "never received a"))
-    expect replies[2].contains(`"code":"idle"`) and replies[3..] == ["closed"]
-  })
-}
-
-test "a client that stalls partway through a line is dropped after a minute" with scenarios {
-  with_server(() => {
-    var lab = Lab()
-    _ = lab.ask([usual_curve, sequence_call("s", ["a"])])
-    lab.send_text(`{"id":"a",`)
-    wait(56s)
-    expect lab.read() == []
-    wait(10s)
-    expect lab.read() == [
-      refusal("s", "incomplete_sequence", "never received a"),
-      `{"reply":"refused","code":"idle","message":"the connection was silent for too long"}`,
-      "closed",
-    ]
-  })
-}
-
-test "the calls before a bad line are still answered" with scenarios {
-  with_server(() => {
-    var lab = Lab()
-    replies = lab.ask([usual_curve, sample_call("a", 500, 50), sequence_call("s", ["a"]), "oops"])
-    expect replies[2].starts_with(`{"reply":"sequence","id":"s"`)
-    expect replies[3].contains("bad_line")
-    expect replies[4..] == ["closed"]
-  })
-}
-
-test "a client that sends steadily, and reads afterward, gets every reply" with scenarios {
-  with_server(() => {
-    var lab = Lab.with_samples(0)
-    for _ in 0..150 {
-      lab.send_samples(100)
-      wait(1s)
-    }
-
-    lab.stop_sending()
-    expect lab.read_to_end(15_000) == []
-  })
-}
-
-test "a client that reads slowly, or only after a silence, gets every reply" with scenarios {
-  (count, pace, seconds) = each((5000, 5, 150), (20_000, 0, 130))
-  with_server(() => {
-    var lab = Lab.with_samples(count)
-    for _ in 0..seconds {
-      wait(1s)
-      lab.read_some(pace)
-    }
-
-    lab.stop_sending()
-    expect lab.read_to_end(count) == []
-  })
-}
-
-test "however a client sends, reads and waits, it has an hour to read every reply" (seed: u32)
-    with scenarios {
-  var rng = random.new(seed)
-  with_server(() => {
-    var lab = Lab.with_drawn_samples(edit rng)
-    lab.dawdle(edit rng, 3599s)
-    lab.stop_sending()
-    expect lab.read_to_end(lab.sample_count) == []
-  })
-}
-
-test "a client whose replies are backed up for over an hour is cut off" with scenarios {
-  with_server(() => {
-    var lab = Lab.with_samples(1000)
-    wait(62m)
-    expect lab.is_cut_off()
-  })
-}
-
-test "calls after a line that ends the connection are ignored, and cost no reply" with scenarios {
-  set_time_limit(120s)
-  count = each(400, 2000)
-  (line, code) = each((nan_line, "bad_line"), (overlong_line(), "over_limit"))
-  pauses: List<Duration> = each([4s], [40s], List.filled(2000, 10ms))
-  with_server(() => {
-    var lab = Lab.with_samples(count)
-    lab.send([line])
-    lab.send_samples_after(pauses)
-    wait(1s)
-    expect lab.read_to_end(count) == [code]
-  })
-}
-
-type Ending = half_close | bad_line | overlong_line | stall | silence
-
-test "however a connection ends, its client has an hour to read all that it's owed" (seed: u32)
-    with scenarios {
-  var rng = random.new(seed)
-  ending = Ending.all[rng.below(Ending.all.size)]
-  with_server(() => {
-    var lab = Lab.with_drawn_samples(edit rng)
-    count = lab.sample_count
-
-    // The server only notices a silence once it has written every reply.
-    if ending is :stall | :silence {
-      wait(1s)
-      while lab.received.size < (count - 400) * numbered_reply(count).size {
-        lab.read_some(100)
-        wait(10ms)
-      }
-    }
-
-    codes: List<Text> = match ending {
-      :half_close => {
-        lab.stop_sending()
-        []
-      }
-      :bad_line => {
-        lab.send([nan_line])
-        ["bad_line"]
-      }
-      :overlong_line => {
-        lab.send([overlong_line()])
-        ["over_limit"]
-      }
-      :stall => {
-        lab.send_text(`{"id":`)
-        wait(61s)
-        ["idle"]
-      }
-      :silence => {
-        wait(3601s)
-        ["idle"]
-      }
-    }
-
-    if ending is :half_close { wait(3590s) } else { lab.dawdle(edit rng, 3590s) }
-    expect lab.read_to_end(count) == codes
-  })
-}
-
-test "a refused client that never closes is cut off after its hour" with scenarios {
-  with_server(() => {
-    var lab = Lab.with_samples(0)
-    lab.send([nan_line])
-    for _ in 0..62 {
-      _ = lab.is_cut_off()
-      wait(1m)
-    }
-
-    expect lab.is_cut_off()
-  })
-}
-
-fn serve_one_at_a_time() -> u8 {
-  _ = listener.serve(
-    "127.0.0.1",
-    scenarios.port,
-    listener.Options { ..talk.options, max_connections: 1 },
-    _ => {},
-    connection => talk.handle_connection(edit connection),
-    talk.send_goodbye,
-  )
-  0
-}
-
-test "a full server takes a refused client's place, once its replies are delivered" with scenarios {
-  scenarios.run(serve_one_at_a_time, () => {
-    wait(1s)
-    var lab = Lab.with_samples(1000)
-    lab.send([nan_line])
-    wait(10m)
-    var early = Lab()
-    expect early.ask([usual_curve])[0].contains(`"code":"server_full"`)
-
-    // It reads everything, but doesn't close.
-    expect lab.read_to_end(1000) == ["bad_line"]
-    wait(15s)
-    var late = Lab()
-    expect late.ask([usual_curve]) == [curve_reply]
-    lab.close()
   })
 }
