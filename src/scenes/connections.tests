@@ -1,9 +1,9 @@
-// A connection's curve and ids, which no other connection shares.
+// A connection's curve, ids and limits, which no other connection shares.
 import tasks
 import server/scenarios
 import ./lab { Lab, usual_curve, with_server }
-import ./replies { curve_reply, id_of, refusal }
-import /test/calls { curve_call, sample_call, sequence_call }
+import ./replies { Heard, curve_reply, id_of, numbered_reply, refusal }
+import /test/calls { curve_call, phase_call, sample_call, sequence_call }
 import /test/curves { straight }
 
 test "each connection takes one curve" with scenarios {
@@ -27,6 +27,72 @@ test "a refused call leaves the connection open" with scenarios {
       == [refusal("b", "bad_call", `\"points\": is needed`)]
     expect lab.ask([usual_curve, usual_curve])
       == [curve_reply, refusal("curve", "duplicate_id", "an earlier call has this id")]
+  })
+}
+
+test "a refused call uses up its id" with scenarios {
+  with_server(() => {
+    var lab = Lab()
+    expect lab.ask([
+      sample_call("a", 1000, 20),
+      curve_call(straight(0, 2000, error: 10)),
+      sample_call("a", 1000, 20),
+      sample_call("s0", 1000, 20),
+      sequence_call("t", ["s0", "a"]),
+    ])
+      == [
+        refusal("a", "no_curve", "send a curve first"),
+        curve_reply,
+        refusal("a", "duplicate_id", "an earlier call has this id"),
+        numbered_reply(0),
+        refusal("t", "bad_member", "a was refused, or isn't a sample"),
+      ]
+  })
+}
+
+test "an id may have 100 bytes, and a sequence 1 to 1,000 names" with scenarios {
+  longest = "é".repeat(50)
+  with_server(() => {
+    var lab = Lab()
+    _ = lab.ask([curve_call(straight(0, 2000, error: 10))])
+    dated = Heard(lab.ask([sample_call(longest, 1000, 20)])[0])
+    expect dated.reply == "sample" and dated.id == longest
+
+    refused = lab.ask([
+      sequence_call("s", [longest + "x"]),
+      sequence_call("t", []),
+      sequence_call("u", List.filled_by(1001, at => "{at}")),
+    ])
+    expect refused.map(line => Heard(line).code) == ["bad_call", "bad_call", "bad_call"]
+
+    last = lab.ask([sample_call(longest + "x", 1000, 20)])
+    expect Heard(last[0]).code == "bad_line" and last[1..] == ["closed"]
+  })
+}
+
+test "a sequence and a phase are each told of the limit on names in their own words"
+    with scenarios {
+  names = List.filled_by(1000, at => "{at}")
+  with_server(() => {
+    var lab = Lab()
+    expect lab.ask(List.filled_by(100, at => phase_call("p{at}", "samples", names))) == []
+    expect lab.ask([sequence_call("s", ["a"]), phase_call("p", "samples", ["a", "b", "c"])]) == [
+      refusal("s", "over_limit", "sequences may name 100000 samples in all"),
+      refusal("p", "over_limit", "phases and sequences may name 100000 samples in all"),
+    ]
+  })
+}
+
+test "calls that repeat an id don't count toward the limit on calls" with scenarios {
+  set_time_limit(120s)
+  repeated = curve_call(straight(0, 2000, error: 10))
+  duplicate = refusal("curve", "duplicate_id", "an earlier call has this id")
+  with_server(() => {
+    var lab = Lab()
+    replies = lab.ask(List.filled(100_501, repeated) + [sample_call("s0", 1000, 20)])
+    expect replies.size == 100_502
+    expect replies[0] == curve_reply and replies.last() == numbered_reply(0)
+    expect replies[1..=100_500].all(reply => reply == duplicate)
   })
 }
 

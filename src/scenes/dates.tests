@@ -1,5 +1,7 @@
 // Known answers for samples and sequences.
 import server/scenarios
+import ../curve { Point }
+import ../helpers { years_of }
 import ../ranges { Range }
 import ./lab { Lab, replies_on, usual_curve, with_server }
 import ./replies { curve_reply, refusal }
@@ -15,6 +17,20 @@ test "a sample is answered at once, if there's a curve" with scenarios {
       `{"reply":"sample","id":"b","off_curve":[],`
         + `"ranges":[{"youngest":900,"oldest":1100,"probability":0.955572}]}`,
     ]
+  })
+}
+
+test "a flat stretch of curve is reported whole" with scenarios {
+  flat: List<Point> = [(0, 0.0, 10.0), (400, 400.0, 10.0), (600, 400.0, 10.0), (1000, 800.0, 10.0)]
+  with_server(() => {
+    [narrow, usual] = replies_on(flat, [
+      with_probability(sample_call("a", 400, 20), "0.1"),
+      sample_call("b", 400, 20),
+    ]) else panic("two replies are due")
+
+    expect narrow.ranges == [Range { youngest: 400, oldest: 600, probability: 0.785003 }]
+    expect usual.ranges == [Range { youngest: 372, oldest: 628, probability: 0.955688 }]
+    expect narrow.off_curve + usual.off_curve == []
   })
 }
 
@@ -96,6 +112,27 @@ test "a sample that's pushed off the curve is flagged, though its range stops sh
     _ = lab.ask([usual_curve, sample_call("a", 1790, 50), sample_call("b", 2060, 50)])
     expect lab.ask([sequence_call("s", ["a", "b"])])[0]
       .contains(`"id":"a","off_curve":["old"],"ranges":[{"youngest":1869,"oldest":1997,`)
+  })
+}
+
+test "an order that could only hold beyond the curve is impossible" with scenarios {
+  short: List<Point> = [(0, 800.0, 5.0), (200, 1000.0, 5.0), (500, 700.0, 5.0)]
+  calls: List<Text> = [
+    sample_call("a", 1000, 10),
+    sample_call("b", 740, 10),
+    sequence_call("s", ["a", "b"]),
+  ]
+  with_server(() => {
+    [a, b, refused] = replies_on(short, calls) else panic("three replies are due")
+    expect years_of(a.ranges) == [(178, 222)] and a.off_curve == ["old"]
+    expect years_of(b.ranges) == [(438, 482)] and b.off_curve == ["young", "old"]
+    expect refused.code == "impossible_sequence"
+
+    [deeper, higher] = replies_on(short + [(1000, 1200.0, 5.0)], calls)[2].samples
+      else panic("the sequence has two samples")
+    expect years_of(deeper.ranges) == [(778, 822)] and deeper.off_curve == []
+    expect years_of(higher.ranges) == [(438, 482), (518, 562)] and higher.off_curve == ["young"]
+    expect deeper.agreement == 100 and higher.agreement == 100
   })
 }
 

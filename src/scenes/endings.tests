@@ -1,6 +1,6 @@
 // What ends a connection, apart from a shutdown, and what its client is told.
 import server/listener
-import server/scenarios { wait }
+import server/scenarios { becomes_true, wait }
 import ../talk
 import ./lab { Lab, usual_curve, with_server }
 import ./replies { curve_reply, refusal }
@@ -26,6 +26,9 @@ test "the calls before a bad line are still answered" with scenarios {
   })
 }
 
+const idle_reply =
+  `{"reply":"refused","code":"idle","message":"the connection was silent for too long"}`
+
 test "a sequence waits through an hour of silence, and is then refused" with scenarios {
   with_server(() => {
     var lab = Lab()
@@ -33,11 +36,8 @@ test "a sequence waits through an hour of silence, and is then refused" with sce
     wait(59m)
     expect lab.read() == []
     wait(2m)
-    expect lab.read() == [
-      refusal("s", "incomplete_sequence", "never received a"),
-      `{"reply":"refused","code":"idle","message":"the connection was silent for too long"}`,
-      "closed",
-    ]
+    expect lab.read()
+      == [refusal("s", "incomplete_sequence", "never received a"), idle_reply, "closed"]
   })
 }
 
@@ -62,13 +62,12 @@ test "a client that stalls partway through a line is dropped after a minute" wit
     wait(56s)
     expect lab.read() == []
     wait(10s)
-    expect lab.read() == [
-      refusal("s", "incomplete_sequence", "never received a"),
-      `{"reply":"refused","code":"idle","message":"the connection was silent for too long"}`,
-      "closed",
-    ]
+    expect lab.read()
+      == [refusal("s", "incomplete_sequence", "never received a"), idle_reply, "closed"]
   })
 }
+
+const full_reply = `{"reply":"refused","code":"server_full","message":"try again later"}`
 
 fn serve_one_at_a_time() -> u8 {
   _ = listener.serve(
@@ -89,7 +88,7 @@ test "a full server takes a refused client's place, once its replies are deliver
     lab.send([nan_line])
     wait(10m)
     var early = Lab()
-    expect early.ask([usual_curve])[0].contains(`"code":"server_full"`)
+    expect early.ask([usual_curve]) == [full_reply, "closed"]
 
     // It reads everything, but doesn't close.
     expect lab.read_to_end(1000) == ["bad_line"]
@@ -97,5 +96,26 @@ test "a full server takes a refused client's place, once its replies are deliver
     var late = Lab()
     expect late.ask([usual_curve]) == [curve_reply]
     lab.close()
+  })
+}
+
+test "a full server ends a client that's slow partway through a line, with no reply that it owes"
+    with scenarios {
+  scenarios.run(serve_one_at_a_time, () => {
+    wait(1s)
+    var lab = Lab()
+    expect lab.ask([usual_curve, sequence_call("s", ["a"])]) == [curve_reply]
+    lab.send_text(`{"id":`)
+
+    // It sends a byte now and then, until a newcomer gets its place.
+    expect becomes_true(3m, () => {
+      wait(10s)
+      var newcomer = Lab()
+      if newcomer.ask([usual_curve]) == [curve_reply] { return true }
+      lab.send_text(" ")
+      false
+    })
+
+    expect lab.read() == [full_reply, "closed"]
   })
 }

@@ -2,6 +2,7 @@
 import server/scenarios
 import ../helpers { years_of }
 import ../model { Dated }
+import ../ranges { Range }
 import ./lab { Lab, replies_on, with_server }
 import ./replies { Heard, id_of, refusal }
 import /test/calls { curve_call, phase_call, sample_call, with_probability, with_round_to }
@@ -46,6 +47,24 @@ test "a phase that's too large is refused under its own id, and the connection g
       + "years may be 1000000000"
     expect replies[4..] == [refusal("p", "over_limit", message)]
     expect lab.ask([sample_call("d", 500, 50)])[0].starts_with(`{"reply":"sample","id":"d"`)
+  })
+}
+
+test "at a probability of 1, a phase's samples get just its window" with scenarios {
+  ids: List<Text> = ["a", "b", "c"]
+  calls = ids.map(id => sample_call(id, 1000, 20)) + [phase_call("p", "samples", ids)]
+  with_server(() => {
+    replies =
+      replies_on(straight(0, 2000, error: 10), calls.map(call => with_probability(call, "1")))
+    expect years_of(replies[0].ranges) == [(832, 1168)]
+
+    phase = replies[3]
+    expect phase.samples.flat_map(member => copy member.ranges)
+      == List.filled(3, Range { youngest: 913, oldest: 1087, probability: 1 })
+    expect phase.start == [Range { youngest: 913, oldest: 2000, probability: 1 }]
+    expect phase.end == [Range { youngest: 0, oldest: 1087, probability: 1 }]
+    expect phase.durations() == [Range { youngest: 0, oldest: 2000, probability: 1 }]
+    expect phase.off_curve == ["young", "old"]
   })
 }
 
