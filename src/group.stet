@@ -3,18 +3,16 @@ part group_spec
 
 import ./curve { Curve, Measurement }
 import ./dating { are_flags }
+import ./group_rules { BadGroup, is_possible, max_ranges }
 import ./order { Order }
-import ./phase { Phase, TooLarge, is_impossible, is_over_limit, max_size }
+import ./phase { Phase, is_impossible, is_over_limit, max_size }
 import ./protocol {
   Answer, DateInPhase, DurationRange, GroupKind, Id, PhaseDates, RefinedDate, Refusal, Reply,
   SequenceDates,
 }
 import ./ranges { Range, Wanted, are_well_formed }
 import ./rounding { RoundTo, are_rounded }
-import ./sequence {
-  BadSequence, Refined, has_too_many_ranges, is_possible, max_ranges, plain_agreement,
-  plain_pushed_off, plain_ranges,
-}
+import ./sequence { Refined, has_too_many_ranges, plain_agreement, plain_pushed_off, plain_ranges }
 
 pub data Member { id: Id, measurement: Measurement }
 
@@ -60,10 +58,7 @@ fn Group.answer_as_phase(self, order: Order) -> Answer {
   claim @is_phase_answer(result, order)
 
   dated = phase.refine(@curve.value, @measurements(), order, @wanted) catch flaw {
-    return :refused(match flaw {
-      BadSequence(reason) => @refusal(reason)
-      TooLarge(size) => too_large(size)
-    })
+    return :refused(@refusal(flaw))
   }
 
   :phase(@phase_dates(dated))
@@ -141,7 +136,7 @@ fn Group.relisted(self, answer: Answer) -> Answer {
   :phase(PhaseDates { ..dates, samples })
 }
 
-fn Group.refusal(self, flaw: BadSequence) -> Refusal {
+fn Group.refusal(self, flaw: BadGroup) -> Refusal {
   match flaw {
     :impossible(at) => Refusal {
       code: :impossible_sequence,
@@ -151,13 +146,10 @@ fn Group.refusal(self, flaw: BadSequence) -> Refusal {
       code: :over_limit,
       message: "a {@kind.noun()} may have {max_ranges} ranges",
     }
-  }
-}
-
-fn too_large(flaw: TooLarge) -> Refusal {
-  Refusal {
-    code: :over_limit,
-    message: "the window is {flaw.window.youngest} to {flaw.window.oldest}, and a phase's samples "
-      + "times the square of its window's years may be {max_size}",
+    :too_large(window) => Refusal {
+      code: :over_limit,
+      message: "the window is {window.youngest} to {window.oldest}, and a phase's samples times "
+        + "the square of its window's years may be {max_size}",
+    }
   }
 }

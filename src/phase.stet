@@ -4,17 +4,15 @@ part phase_spec
 import ./bounds { Span }
 import ./curve { Curve, End, Measurement }
 import ./dating
+import ./group_rules {
+  BadGroup, count_ranges, is_possible, plausible_years, widest_count, widest_ranges,
+}
 import ./order { Order, first_conflict }
 import ./phase_sums { Sums }
 import ./ranges { Agreement, Distribution, Range, Wanted, agreement, are_well_formed, covers }
-import ./sequence {
-  BadSequence, count_ranges, is_possible, plausible_years, widest_count, widest_ranges,
-}
 
 // A phase's size is its number of samples times the square of the number of years in its window.
 pub const max_size = 1_000_000_000
-
-pub data TooLarge { window: Span }
 
 // The ranges of `duration` are in numbers of years, so their `youngest` is the shortest.
 pub data Phase {
@@ -30,10 +28,10 @@ pub data Refined { ranges: List<Range>, agreement: Agreement }
 
 // Returns the samples in the order that they're given.
 pub fn refine(calibration: Curve, samples: [Measurement], order: Order, wanted: Wanted) -> Phase
-    fails BadSequence | TooLarge {
+    fails BadGroup {
   claim if succeeds {
     result.is_answer_to(calibration, samples, order, wanted)
-  } else if fails BadSequence.impossible(position) {
+  } else if fails :impossible(position) {
     0 <= position < samples.size and is_impossible(calibration, samples, order)
   } else {
     is_over_limit(calibration, samples, order, wanted)
@@ -61,11 +59,10 @@ pub fn refine(calibration: Curve, samples: [Measurement], order: Order, wanted: 
 }
 
 // Fails with any refusal that can be found before the sums.
-fn checked_window(calibration: Curve, samples: [Measurement], order: Order) -> Span
-    fails BadSequence | TooLarge {
+fn checked_window(calibration: Curve, samples: [Measurement], order: Order) -> Span fails BadGroup {
   claim if succeeds {
     is_allowed(result, calibration, samples, order)
-  } else if fails BadSequence.impossible(position) {
+  } else if fails :impossible(position) {
     0 <= position < samples.size and is_impossible(calibration, samples, order)
   } else {
     is_over_limit_at_once(calibration, samples)
@@ -76,11 +73,11 @@ fn checked_window(calibration: Curve, samples: [Measurement], order: Order) -> S
   prove is_window(window, calibration, samples)
   prove calibration.youngest <= window.youngest <= window.oldest <= calibration.oldest()
   if samples.size * window.year_count() * window.year_count() > max_size {
-    fail TooLarge { window }
+    fail BadGroup.too_large(window)
   }
 
   if order is :deepest_first and first_conflict(plausible) is some(position) {
-    fail BadSequence.impossible(position)
+    fail BadGroup.impossible(position)
   }
 
   window
@@ -93,7 +90,7 @@ fn refine_samples(
   sums: [Distribution],
   wanted: Wanted,
   other_count: Int,
-) -> List<Refined> fails BadSequence {
+) -> List<Refined> fails BadGroup {
   require sums.size == samples.size > 0
   claim if succeeds {
     are_refined(result, sums, calibration, samples, wanted)

@@ -93,7 +93,7 @@ test "if a longer curve would put a fifth of the start or end beyond mine, I'm t
 
 test "only a stated order can be impossible" {
   reversed = measurements_of([(500, 20), (1000, 20), (1100, 20)])
-  expect refine(usual_curve, reversed, :deepest_first, 0.954) fails BadSequence.impossible(1)
+  expect refine(usual_curve, reversed, :deepest_first, 0.954) fails :impossible(1)
 
   dated = refine(usual_curve, reversed, :unknown, 0.954)
   expect [dated.start, dated.end, dated.duration].map(years_of)
@@ -103,9 +103,9 @@ test "only a stated order can be impossible" {
 test "a phase that's too large is refused as that, even if it's also impossible" {
   long = Curve(straight(0, 50_000, error: 10))
   samples = measurements_of([(30_000, 100), (20_000, 100), (10_000, 100)])
-  expect refine(long, each(samples, samples.reversed()), each(Order.all), 0.954) fails TooLarge {
-    window: Span { youngest: 9609, oldest: 30_391 },
-  }
+  either_way = each(samples, samples.reversed())
+  expect refine(long, either_way, each(Order.all), 0.954) fails :too_large(window)
+    and window == Span { youngest: 9609, oldest: 30_391 }
 }
 
 test "1,000 samples may have a window of 1,000 years, and no more" {
@@ -117,13 +117,13 @@ test "1,000 samples may have a window of 1,000 years, and no more" {
     below + [Measurement { age: 999.0, error: 0.001 }],
     :deepest_first,
     0.954,
-  ) fails BadSequence.impossible(999)
+  ) fails :impossible(999)
   expect refine(
     exact,
     below + [Measurement { age: 1000.0, error: 0.001 }],
     :deepest_first,
     0.954,
-  ) fails TooLarge { .. }
+  ) fails :too_large(_)
 }
 
 test "the ranges of the start, the end and the duration count toward the limit" {
@@ -131,5 +131,5 @@ test "the ranges of the start, the end and the duration count toward the limit" 
   calibration = Curve(zigzag(200))
   samples = measurements_of(List.filled(1000, (0, 10)))
   expect plausible_years(calibration, samples) succeeds
-  expect refine(calibration, samples, :unknown, 1) fails BadSequence.too_many_ranges
+  expect refine(calibration, samples, :unknown, 1) fails :too_many_ranges
 }

@@ -10,14 +10,9 @@ part sequence_spec
 
 import ./curve { Curve, End, Measurement }
 import ./dating { likelihoods_of }
+import ./group_rules { BadGroup, count_ranges, is_possible, plausible_years, widest_count }
 import ./order
-import ./ranges { Agreement, Distribution, Range, Wanted, are_well_formed, covers }
-
-// A real sample has a few ranges, but a curve that zigzags each year gives it tens of thousands.
-pub const max_ranges = 100_000
-
-// A sequence is possible if it can be put in order within its samples' ranges at this probability.
-const plausible: Wanted = 0.9999
+import ./ranges { Agreement, Distribution, Range, Wanted, are_well_formed }
 
 // A year that's this much less likely than the likeliest is about four standard deviations from it.
 const negligible_odds = 3000.0
@@ -26,16 +21,13 @@ const negligible_odds = 3000.0
 // rest again, a block at a time. Keeping it all would take 800 MB for the largest sequence.
 const block_size = 32
 
-// The sample at `position` is too old to lie above those before it.
-pub type BadSequence = impossible(position: Int) | too_many_ranges
-
 // A sample's ranges, its agreement, and the ends of the curve beyond which its neighbors may push
 // it.
 pub data Refined { ranges: List<Range>, agreement: Agreement, pushed_off: List<End> }
 
 // Takes the samples deepest first, and returns them refined in the same order.
 pub fn refine(calibration: Curve, samples: [Measurement], wanted: Wanted) -> List<Refined>
-    fails BadSequence {
+    fails BadGroup {
   // An impossible sequence is refused, and a possible one isn't unless it has too many ranges.
   claim if succeeds { is_possible(calibration, samples) }
   claim if fails :impossible(position) {
@@ -43,6 +35,7 @@ pub fn refine(calibration: Curve, samples: [Measurement], wanted: Wanted) -> Lis
   }
 
   claim if fails :too_many_ranges { has_too_many_ranges(calibration, samples, wanted) }
+  claim never fails :too_large(_)
 
   // Each sample gets its own ranges, as if there were no blocks.
   claim if succeeds {
@@ -55,50 +48,15 @@ pub fn refine(calibration: Curve, samples: [Measurement], wanted: Wanted) -> Lis
   }
 
   if order.first_conflict(plausible_years(calibration, samples)) is some(position) {
-    fail BadSequence.impossible(position)
+    fail BadGroup.impossible(position)
   }
 
   refined_ranges(calibration, samples, wanted)
 }
 
-// Returns each sample's own 99.99% ranges.
-pub fn plausible_years(calibration: Curve, samples: [Measurement]) -> List<List<Range>>
-    fails BadSequence {
-  claim if succeeds {
-    result.size == samples.size
-      and every at, sample in samples { result[at] == widest_ranges(calibration, sample) }
-  }
-
-  claim if succeeds {
-    every own in result {
-      are_well_formed(own, calibration.youngest, calibration.oldest(), 0.9999)
-    }
-  }
-
-  claim if fails {
-    fails :too_many_ranges and widest_count(calibration, samples) > 100_000
-  }
-
-  var years = List<List<Range>>(), range_count = 0
-  for at, sample in samples {
-    invariant range_count == widest_count(calibration, samples[..at])
-
-    likeliest = dating.calibrate(calibration, sample).likeliest(plausible)
-    count_ranges(edit range_count, likeliest)
-    years.push(likeliest)
-  }
-
-  years
-}
-
-pub fn count_ranges(edit count: Int, added: [Range]) {
-  count += added.size
-  if count > max_ranges { fail BadSequence.too_many_ranges }
-}
-
 // The sweep down.
 fn refined_ranges(calibration: Curve, samples: [Measurement], wanted: Wanted) -> List<Refined>
-    fails BadSequence {
+    fails BadGroup {
   claim if succeeds { are_refined_from(0, result, calibration, samples, wanted) }
   claim if fails {
     fails :too_many_ranges and refined_count_from(0, calibration, samples, wanted) > 100_000

@@ -1,20 +1,6 @@
 // The terms that the claims on sequences use. None of this is run.
 part of sequence
 
-// Whether some choice of years, one from each sample's 99.99% ranges, has none older than the one
-// below it.
-pub spec fn is_possible(calibration: Curve, samples: [Measurement]) -> Bool {
-  any years: List<Int> {
-    years.size == samples.size
-      and every at, sample in samples { covers(widest_ranges(calibration, sample), years[at]) }
-      and every at in 1..years.size { years[at] <= years[at - 1] }
-  }
-}
-
-pub spec fn widest_ranges(calibration: Curve, sample: Measurement) -> List<Range> {
-  dating.calibrate(calibration, sample).likeliest(0.9999)
-}
-
 // The ranges of the sample at `at`, by two sweeps that have no blocks. Each step of them is the
 // code's own, so a step's arithmetic is only tested.
 pub spec fn plain_ranges(
@@ -93,10 +79,6 @@ pub spec fn has_too_many_ranges(
     or refined_count_from(0, calibration, samples, wanted) > 100_000
 }
 
-pub spec fn widest_count(calibration: Curve, samples: [Measurement]) -> Int {
-  samples.sum(sample => count_alone(calibration, sample) else 0)
-}
-
 spec fn refined_count_from(
   start: Int,
   calibration: Curve,
@@ -107,11 +89,7 @@ spec fn refined_count_from(
     .sum(at => count_in(calibration, plain_logs(calibration, samples, at), wanted) else 0)
 }
 
-// These two are optional so that a claim can add them up without proving that the code returns.
-fn count_alone(calibration: Curve, sample: Measurement) -> Size? {
-  dating.calibrate(calibration, sample).likeliest(0.9999).size
-}
-
+// It's optional so that a claim can add these up without proving that the code returns.
 fn count_in(calibration: Curve, logs: [F64], wanted: Wanted) -> Size? {
   Distribution.from_logs(calibration.youngest, logs).likeliest(wanted).size
 }
