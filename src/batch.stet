@@ -8,13 +8,13 @@ import ./curve { Curve, Measurement, Point, max_span }
 import ./dating
 import ./group { Group, Member }
 import ./protocol {
-  Answer, Call, Content, CurveSpan, GroupRequest, Id, PhaseRequest, Refusal, Reply, SampleDate,
-  SampleRequest, SequenceRequest,
+  Answer, Call, Content, CurveSpan, GroupKind, GroupRequest, Id, PhaseRequest, Refusal, Reply,
+  SampleDate, SampleRequest, SequenceRequest,
 }
 import ./ranges { are_well_formed }
 import ./rounding { are_rounded }
 
-const max_calls = 100_000
+const max_calls = 100_000  // not counting those that repeat an id
 const max_names = 100_000  // in all of a connection's groups together
 
 // A call is undated if it was refused, or wasn't a sample.
@@ -249,10 +249,7 @@ fn Batch.add_group(edit self, id: Id, request: GroupRequest) fails Refusal {
     fail Refusal { code: :bad_call, message: "a {request.kind.noun()} can't name a sample twice" }
   }
 
-  if @name_count + names.size > max_names {
-    groups = if request.kind is :sequence { "sequences" } else { "phases and sequences" }
-    fail Refusal { code: :over_limit, message: "{groups} may name {max_names} samples in all" }
-  }
+  if @name_count + names.size > max_names { fail too_many_names(request.kind) }
 
   @name_count += names.size
   @waiting[id] = request
@@ -266,6 +263,17 @@ fn Batch.add_group(edit self, id: Id, request: GroupRequest) fails Refusal {
 
     if not @calls.has(name) { @named_by.get_or_insert(name, []).push(id) }
   }
+}
+
+// Sequences and phases share this limit. A sequence's message is from before there were phases, and
+// is kept so that the replies to clients of that time don't change.
+fn too_many_names(kind: GroupKind) -> Refusal {
+  groups = match kind {
+    :sequence => "sequences"
+    :phase(_) => "phases and sequences"
+  }
+
+  Refusal { code: :over_limit, message: "{groups} may name {max_names} samples in all" }
 }
 
 // Settles the groups that this call affects.

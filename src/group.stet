@@ -7,12 +7,14 @@ import ./group_rules { BadGroup, is_possible, max_ranges }
 import ./order { Order }
 import ./phase { Phase, is_impossible, is_over_limit, max_size }
 import ./protocol {
-  Answer, DateInPhase, DurationRange, GroupKind, Id, PhaseDates, RefinedDate, Refusal, Reply,
+  Answer, DateInPhase, DateInSequence, DurationRange, GroupKind, Id, PhaseDates, Refusal, Reply,
   SequenceDates,
 }
 import ./ranges { Range, Wanted, are_well_formed }
 import ./rounding { RoundTo, are_rounded }
-import ./sequence { Refined, has_too_many_ranges, plain_agreement, plain_pushed_off, plain_ranges }
+import ./sequence {
+  SampleInSequence, has_too_many_ranges, plain_agreement, plain_pushed_off, plain_ranges,
+}
 
 pub data Member { id: Id, measurement: Measurement }
 
@@ -75,9 +77,9 @@ fn Group.sequence_dates(self) -> SequenceDates {
   refined = sequence.refine(@curve.value, @measurements(), @wanted)
   samples = List.filled_by(@members.size, at => {
     Member { id, measurement } = @members[at]
-    Refined { ranges, agreement, pushed_off } = refined[at]
+    SampleInSequence { ranges, agreement, pushed_off } = refined[at]
     off_curve = dating.flags(@curve.value, measurement, ranges, pushed_off)
-    RefinedDate { id, off_curve, ranges: @rounded(ranges), agreement }
+    DateInSequence { id, off_curve, ranges: @rounded(ranges), agreement }
   })
 
   SequenceDates { samples }

@@ -5,7 +5,8 @@ part of group
 // can get it some other refusal.
 spec fn Group.is_sequence_answer(self, answer: Answer) -> Bool {
   match answer {
-    :sequence(dates) => is_possible(@curve.value, @measurements()) and @are_dates(dates.samples)
+    :sequence(dates) =>
+      is_possible(@curve.value, @measurements()) and @are_sequence_dates(dates.samples)
     :refused(Refusal { code: :impossible_sequence, .. }) =>
       not is_possible(@curve.value, @measurements())
     :refused(Refusal { code: :over_limit, .. }) =>
@@ -16,7 +17,7 @@ spec fn Group.is_sequence_answer(self, answer: Answer) -> Bool {
 
 // Whether each member, in order, has its own ranges at the group's probability and rounding, the
 // flags that they had before rounding, and its own agreement.
-spec fn Group.are_dates(self, dates: [RefinedDate]) -> Bool {
+spec fn Group.are_sequence_dates(self, dates: [DateInSequence]) -> Bool {
   dates.size == @members.size and every at, date in dates {
     exact = plain_ranges(@curve.value, @measurements(), at, @wanted)
     date.id == @members[at].id

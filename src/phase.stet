@@ -20,11 +20,11 @@ pub data Phase {
   start: List<Range>,
   end: List<Range>,
   duration: List<Range>,
-  samples: List<Refined>,
+  samples: List<SampleInPhase>,
   off_curve: List<End>,
 }
 
-pub data Refined { ranges: List<Range>, agreement: Agreement }
+pub data SampleInPhase { ranges: List<Range>, agreement: Agreement }
 
 // Returns the samples in the order that they're given.
 pub fn refine(calibration: Curve, samples: [Measurement], order: Order, wanted: Wanted) -> Phase
@@ -46,7 +46,7 @@ pub fn refine(calibration: Curve, samples: [Measurement], order: Order, wanted: 
   prove are_well_formed(end, calibration.youngest, window.oldest, wanted)
   prove are_well_formed(duration, 0, calibration.oldest() - calibration.youngest, wanted)
   prove reply_count(sums, wanted)
-    == start.size + end.size + duration.size + count_in(sums.samples, wanted)
+    == start.size + end.size + duration.size + total_count(sums.samples, wanted)
   refined = refine_samples(
     calibration,
     samples,
@@ -90,24 +90,24 @@ fn refine_samples(
   sums: [Distribution],
   wanted: Wanted,
   other_count: Int,
-) -> List<Refined> fails BadGroup {
+) -> List<SampleInPhase> fails BadGroup {
   require sums.size == samples.size > 0
   claim if succeeds {
     are_refined(result, sums, calibration, samples, wanted)
       and other_count + result.sum(sample => sample.ranges.size) <= 100_000
   } else {
-    fails :too_many_ranges and other_count + count_in(sums, wanted) > 100_000
+    fails :too_many_ranges and other_count + total_count(sums, wanted) > 100_000
   }
 
-  var refined = List<Refined>(), range_count = other_count
+  var refined = List<SampleInPhase>(), range_count = other_count
   for at, years in sums {
-    invariant range_count == other_count + count_in(sums[..at], wanted)
+    invariant range_count == other_count + total_count(sums[..at], wanted)
     invariant range_count == other_count + refined.sum(sample => sample.ranges.size)
 
     ranges = years.likeliest(wanted)
     count_ranges(edit range_count, ranges)
     own = dating.calibrate(calibration, samples[at])
-    refined.push(Refined { ranges, agreement: agreement(own, years) })
+    refined.push(SampleInPhase { ranges, agreement: agreement(own, years) })
   }
 
   refined

@@ -65,7 +65,7 @@ spec fn Phase.is_from(
 }
 
 spec fn are_refined(
-  refined: [Refined],
+  refined: [SampleInPhase],
   sums: [Distribution],
   calibration: Curve,
   samples: [Measurement],
@@ -135,10 +135,10 @@ spec fn is_over_limit_at_once(calibration: Curve, samples: [Measurement]) -> Boo
 }
 
 spec fn reply_count(sums: Sums, wanted: Wanted) -> Int {
-  count_in([sums.start, sums.end, sums.duration], wanted) + count_in(sums.samples, wanted)
+  total_count([sums.start, sums.end, sums.duration], wanted) + total_count(sums.samples, wanted)
 }
 
-spec fn count_in(sums: [Distribution], wanted: Wanted) -> Int {
+spec fn total_count(sums: [Distribution], wanted: Wanted) -> Int {
   sums.sum(years => count_of(years, wanted) else 0)
 }
 

@@ -67,8 +67,8 @@ pub Answer is Json { tag = :member("reply") }
 
 pub data CurveSpan { youngest: Int, oldest: Int }
 pub data SampleDate { off_curve: List<End>, ranges: List<Range> }
-pub data SequenceDates { samples: List<RefinedDate> }
-pub data RefinedDate { id: Id, off_curve: List<End>, ranges: List<Range>, agreement: Agreement }
+pub data SequenceDates { samples: List<DateInSequence> }
+pub data DateInSequence { id: Id, off_curve: List<End>, ranges: List<Range>, agreement: Agreement }
 
 pub data PhaseDates {
   off_curve: List<End>,

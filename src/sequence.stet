@@ -23,10 +23,10 @@ const block_size = 32
 
 // A sample's ranges, its agreement, and the ends of the curve beyond which its neighbors may push
 // it.
-pub data Refined { ranges: List<Range>, agreement: Agreement, pushed_off: List<End> }
+pub data SampleInSequence { ranges: List<Range>, agreement: Agreement, pushed_off: List<End> }
 
 // Takes the samples deepest first, and returns them refined in the same order.
-pub fn refine(calibration: Curve, samples: [Measurement], wanted: Wanted) -> List<Refined>
+pub fn refine(calibration: Curve, samples: [Measurement], wanted: Wanted) -> List<SampleInSequence>
     fails BadGroup {
   // An impossible sequence is refused, and a possible one isn't unless it has too many ranges.
   claim if succeeds { is_possible(calibration, samples) }
@@ -55,14 +55,18 @@ pub fn refine(calibration: Curve, samples: [Measurement], wanted: Wanted) -> Lis
 }
 
 // The sweep down.
-fn refined_ranges(calibration: Curve, samples: [Measurement], wanted: Wanted) -> List<Refined>
-    fails BadGroup {
+fn refined_ranges(
+  calibration: Curve,
+  samples: [Measurement],
+  wanted: Wanted,
+) -> List<SampleInSequence> fails BadGroup {
   claim if succeeds { are_refined_from(0, result, calibration, samples, wanted) }
   claim if fails {
     fails :too_many_ranges and refined_count_from(0, calibration, samples, wanted) > 100_000
   }
 
-  var refined = List.filled(samples.size, Refined { ranges: [], agreement: 0, pushed_off: [] })
+  var refined =
+    List.filled(samples.size, SampleInSequence { ranges: [], agreement: 0, pushed_off: [] })
   var above = unconstrained(calibration), range_count = 0
   for block, below_block in reverse below_blocks(calibration, samples) {
     spec done = min(block * block_size, samples.size)
@@ -94,7 +98,7 @@ fn refined_ranges(calibration: Curve, samples: [Measurement], wanted: Wanted) ->
       with_below = product(below[at - start], likelihoods)
       with_above = product(above, likelihoods)
       years = Distribution.from_logs(calibration.youngest, product(below[at - start], with_above))
-      refined[at] = Refined {
+      refined[at] = SampleInSequence {
         ranges: years.likeliest(wanted),
         agreement: ranges.agreement(
           Distribution.from_logs(calibration.youngest, likelihoods),

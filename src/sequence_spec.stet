@@ -56,7 +56,7 @@ spec fn above_sample(calibration: Curve, samples: [Measurement], at: Int) -> Lis
 
 spec fn are_refined_from(
   start: Int,
-  refined: [Refined],
+  refined: [SampleInSequence],
   calibration: Curve,
   samples: [Measurement],
   wanted: Wanted,
@@ -86,11 +86,11 @@ spec fn refined_count_from(
   wanted: Wanted,
 ) -> Int {
   range_list(start, samples.size)
-    .sum(at => count_in(calibration, plain_logs(calibration, samples, at), wanted) else 0)
+    .sum(at => count_refined(calibration, plain_logs(calibration, samples, at), wanted) else 0)
 }
 
 // It's optional so that a claim can add these up without proving that the code returns.
-fn count_in(calibration: Curve, logs: [F64], wanted: Wanted) -> Size? {
+fn count_refined(calibration: Curve, logs: [F64], wanted: Wanted) -> Size? {
   Distribution.from_logs(calibration.youngest, logs).likeliest(wanted).size
 }
 
