@@ -1,6 +1,6 @@
 // Dates one sample against a curve.
 import ./curve { Curve, End, Measurement }
-import ./ranges { Distribution, Range, covers }
+import ./ranges { Distribution, Range }
 
 // Returns each year's probability, supposing that all were as likely before the measurement.
 pub fn calibrate(calibration: Curve, measurement: Measurement) -> Distribution {
@@ -18,26 +18,27 @@ pub fn likelihoods_of(calibration: Curve, sample: Measurement) -> List<F64> {
   logs
 }
 
-// Returns the ends to flag beside these ranges. `pushed_off` has those beyond which a sequence may
-// push the sample.
+// Returns the ends to flag beside a sample's ranges. `pushed_off` has those beyond which a sequence
+// may push it, and is empty for a sample by itself. A phase has flags of its own.
 pub fn flags(
   calibration: Curve,
   measurement: Measurement,
   reported: [Range],
   pushed_off: [End],
 ) -> List<End> {
-  // A range is never cut short by an end of the curve without a flag.
-  claim if covers(reported, calibration.youngest) { result.has(:young) }
-  claim if covers(reported, calibration.oldest()) { result.has(:old) }
   claim are_flags(result, calibration, measurement, reported, pushed_off)
 
   run_off = calibration.ends_run_off(measurement)
   End.all.filter(
-    end => run_off.has(end) or pushed_off.has(end) or reported.any(range => match end {
-      :young => range.youngest <= calibration.youngest
-      :old => range.oldest >= calibration.oldest()
-    })
+    end => run_off.has(end) or pushed_off.has(end) or is_reached(end, calibration, reported)
   )
+}
+
+pub fn is_reached(end: End, calibration: Curve, reported: [Range]) -> Bool {
+  reported.any(range => match end {
+    :young => range.youngest <= calibration.youngest
+    :old => range.oldest >= calibration.oldest()
+  })
 }
 
 // An end is flagged just if the measurement runs off it, a sequence pushes the sample off it, or a

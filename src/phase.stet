@@ -14,6 +14,10 @@ import ./ranges { Agreement, Distribution, Range, Wanted, agreement, are_well_fo
 // A phase's size is its number of samples times the square of the number of years in its window.
 pub const max_size = 1_000_000_000
 
+// The curve cuts a phase short if the likeliest start or end is at most this many times as likely
+// as the curve's last year on that side.
+const cut_short_odds = 100
+
 // The ranges of `duration` are in numbers of years, so their `youngest` is the shortest.
 pub data Phase {
   window: Span,
@@ -139,16 +143,28 @@ fn flags(
   sums: Sums,
   reported: [Range],
 ) -> List<End> {
-  require samples.size > 0
   claim are_flags(result, calibration, samples, window, sums, reported)
 
-  // The ranges shrink to fit a short curve, so they may stop before an end that's still likely.
-  reached = End.all.filter(end => match end {
-    :young => window.youngest <= calibration.youngest or sums.end.is_likely(calibration.youngest)
-    :old => window.oldest >= calibration.oldest() or sums.start.is_likely(calibration.oldest())
+  End.all.filter(end => {
+    is_reached_by_window(end, calibration, window)
+      or dating.is_reached(end, calibration, reported)
+      or is_cut_short(end, calibration, sums)
+      or samples.any(sample => calibration.ends_run_off(sample).has(end))
   })
+}
 
-  End.all.filter(
-    end => samples.any(sample => dating.flags(calibration, sample, reported, reached).has(end))
-  )
+// The window reaches an end when some sample's own 99.99% range does, so that one may lie beyond.
+fn is_reached_by_window(end: End, calibration: Curve, window: Span) -> Bool {
+  match end {
+    :young => window.youngest <= calibration.youngest
+    :old => window.oldest >= calibration.oldest()
+  }
+}
+
+// The ranges shrink to fit a short curve, so they may stop before an end that's still likely.
+fn is_cut_short(end: End, calibration: Curve, sums: Sums) -> Bool {
+  match end {
+    :young => sums.end.is_within_odds(calibration.youngest, cut_short_odds)
+    :old => sums.start.is_within_odds(calibration.oldest(), cut_short_odds)
+  }
 }

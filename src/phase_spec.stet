@@ -101,8 +101,8 @@ spec fn are_flags(
     flagged.has(end)
       == ((end is :young and window.youngest <= calibration.youngest)
         or (end is :old and window.oldest >= calibration.oldest())
-        or (end is :young and sums.end.is_near_peak(calibration.youngest))
-        or (end is :old and sums.start.is_near_peak(calibration.oldest()))
+        or (end is :young and sums.end.is_near_peak(calibration.youngest, 100))
+        or (end is :old and sums.start.is_near_peak(calibration.oldest(), 100))
         or dating.reaches(reported, calibration, end)
         or any sample in samples { calibration.may_lie_beyond(end, sample) })
   }

@@ -91,13 +91,13 @@ pub fn Distribution.likeliest(self, wanted: Wanted) -> List<Range> {
   ranges
 }
 
-// Whether the year is at least 1/100 as likely as the likeliest.
-pub fn Distribution.is_likely(self, year: Year) -> Bool {
-  claim result == @is_near_peak(year)
+// Whether the year is at least 1/`odds` as likely as the likeliest.
+pub fn Distribution.is_within_odds(self, year: Year, odds: Int) -> Bool {
+  claim result == @is_near_peak(year, odds)
 
   weight = @weights.get(year - @youngest) else return false
   peak = @weights.max() else panic("it has that year")
-  100 * weight >= peak
+  odds * weight >= peak
 }
 
 // Compares a sample's own probabilities with its refined ones. It's 100 if they're the same.
@@ -123,10 +123,10 @@ pub spec fn Distribution.is_within(self, youngest: Int, oldest: Int) -> Bool {
   youngest <= @youngest and @youngest + @weights.size - 1 <= oldest
 }
 
-// Whether it has this year, and no other is over 100 times as likely.
-pub spec fn Distribution.is_near_peak(self, year: Int) -> Bool {
+// Whether it has this year, and no other is over `odds` times as likely.
+pub spec fn Distribution.is_near_peak(self, year: Int, odds: Int) -> Bool {
   any at, weight in @weights {
-    @youngest + at == year and every other in @weights { other <= 100 * weight }
+    @youngest + at == year and every other in @weights { other <= odds * weight }
   }
 }
 

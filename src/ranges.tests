@@ -34,9 +34,9 @@ test "a peak stands out even where floats are further apart than any two weights
     == Distribution { youngest: 8, weights: [peak_weight, peak_weight] }
 }
 
-test "a year is likely down to exactly 1/100 of the likeliest, and one that's left out isn't" {
+test "a year at exactly 1/100 of the likeliest is within odds of 100, and one left out isn't" {
   years = Distribution { youngest: 10, weights: [7, 700, 6, 0, 8] }
-  expect [9, 10, 11, 12, 13, 14, 15].filter(year => years.is_likely(year)) == [10, 11, 14]
+  expect [9, 10, 11, 12, 13, 14, 15].filter(year => years.is_within_odds(year, 100)) == [10, 11, 14]
 }
 
 type SmallWeight = Int where 0 <= it <= 6
