@@ -16,7 +16,8 @@ const check_interval = 100ms
 const chunk_size = 64 << 10
 
 // Call this after the last reply. It ends the stream, and ignores any more input. It returns once
-// the client has closed and its system has every reply, or when its time or a shutdown's is up.
+// the client has closed and its system has every reply, or when its time or a shutdown's is up. A
+// full server can also end the wait, but only once the client's system has every reply.
 pub fn wait_for_client(edit connection: Connection) {
   Net.shutdown(connection.socket)
   tasks.limit_waits(time_to_read, () => {
@@ -27,9 +28,13 @@ pub fn wait_for_client(edit connection: Connection) {
     wait_for_close(edit connection)
   })
 
-  // A shutdown cancels an idle connection at once, so it isn't marked as one before now.
-  connection.mark_idle()
+  hand_back(edit connection)
 }
+
+// Tells the listener that no reply is half sent, so that it sends any goodbye of its own and
+// doesn't reset the connection. Call this last, since a shutdown cancels an idle connection at
+// once.
+pub fn hand_back(edit connection: Connection) { connection.mark_idle() }
 
 fn wait_for_delivery(socket: net.Conn) {
   while Net.unacked_bytes(socket) > 0 and Net.peek(socket) is not :broken {

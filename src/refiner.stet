@@ -9,39 +9,39 @@ import ./protocol { Reply }
 
 pub shared port Refiner = Slot { changed, is_free, assign, begin, finish, has_reply, collect }
 
-type Stage = free | assigned(Group) | working | finished(Reply)
+type Job = free | assigned(Group) | working | finished(Reply)
 
-pub type Slot { stage: Stage, notify: Notify }
+pub type Slot { job: Job, notify: Notify }
 
-pub fn new() -> Slot { Slot { stage: :free, notify: Notify.new() } }
+pub fn new() -> Slot { Slot { job: :free, notify: Notify.new() } }
 
 // It's woken when a group is assigned, and when its reply is ready.
 fn Slot.changed(self) -> Notify { @notify }
 
-fn Slot.is_free(self) -> Bool { @stage is :free }
+fn Slot.is_free(self) -> Bool { @job is :free }
 
 // Only call this when the slot is free.
 fn Slot.assign(edit self, take complete: Group) {
-  @stage = :assigned(complete)
+  @job = :assigned(complete)
   @notify.wake_all()
 }
 
 fn Slot.begin(edit self) -> Group? {
-  :assigned(complete) = copy @stage else return none
-  @stage = :working
+  :assigned(complete) = copy @job else return none
+  @job = :working
   complete
 }
 
 fn Slot.finish(edit self, take reply: Reply) {
-  @stage = :finished(reply)
+  @job = :finished(reply)
   @notify.wake_all()
 }
 
-fn Slot.has_reply(self) -> Bool { @stage is :finished(_) }
+fn Slot.has_reply(self) -> Bool { @job is :finished(_) }
 
 fn Slot.collect(edit self) -> Reply? {
-  :finished(reply) = copy @stage else return none
-  @stage = :free
+  :finished(reply) = copy @job else return none
+  @job = :free
   reply
 }
 

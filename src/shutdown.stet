@@ -5,9 +5,12 @@
 import net { Signal }
 import tasks { Notify }
 
-// The server exits within this time. Work stops sooner, to leave time for the last replies.
+// The server exits within this time.
 pub const time_to_exit = 30s
-const time_to_work = 25s  // The slowest sequence takes about 20 s, and a phase less.
+
+// Work stops sooner, to leave time for the last replies. The slowest sequence or phase can take
+// longer than this, depending on the machine, and is then refused.
+const time_to_work = 25s
 
 pub shared port Shutdown = Progress { stage, enter }
 

@@ -1,10 +1,13 @@
 // Handles one connection: it reads each call, and sends the replies.
+//
+// Whatever stops its calls becomes an `Ending`. The client is then sent the replies that it's owed
+// and any goodbye, and `closing` waits for it to read them. A connection that's cut off skips that.
 import net
 import tasks
 import server/listener { Connection, EndReason }
 import ./batch { Batch }
 import ./closing
-import ./protocol { Refusal, Reply }
+import ./protocol { Code, Refusal, Reply }
 import ./refiner { Refiner }
 import ./shutdown { Shutdown }
 
@@ -26,6 +29,24 @@ pub const options: listener.Options = listener.Options {
   limits: tasks.Limits { cpu: :per_slice(120s), memory: 256 << 20 },
 }
 
+data Ending {
+  goodbye: Refusal?,              // This tells the client why no more calls are taken.
+  cut_off_by: EndReason? = none,  // This is set if there can be no waiting for the client.
+}
+
+fn ending_for(reason: EndReason) -> Ending {
+  match reason {
+    :closed => Ending { goodbye: none }
+    :idle => refused(:idle, "the connection was silent for too long")
+    :draining => refused(:shutting_down, "the server is shutting down")
+    :too_long => refused(:over_limit, "a line may have {max_line_size} bytes")
+    :full => Ending { ..refused(:server_full, "try again later"), cut_off_by: reason }
+    :aborted | :stopped(_) => Ending { goodbye: none, cut_off_by: reason }
+  }
+}
+
+fn refused(code: Code, message: Str) -> Ending { Ending { goodbye: Refusal { code, message } } }
+
 pub fn handle_connection(edit connection: Connection) {
   with Refiner = refiner.new(), Shutdown = shutdown.new() {
     tasks.cancel_when(() => serve_batch(edit connection), () => answer_groups())
@@ -40,33 +61,50 @@ fn answer_groups() {
   refiner.refuse_the_rest()
 }
 
-// However the calls end, a client that can still be reached gets the replies that it's owed.
+// Fails if the connection is cut off, and the listener then calls `send_goodbye`.
 fn serve_batch(edit connection: Connection) {
   var calls = Batch()
-  refusal: Refusal? = answer_calls(edit connection, edit calls) catch reason {
-    match reason {
-      :closed | :idle | :draining | :too_long => refusal_for(reason)
-      :full | :aborted | :stopped(_) => {
-        connection.mark_idle()  // Otherwise the listener would reset it, and send no goodbye.
-        fail reason
+  ending = answer_calls(edit connection, edit calls)
+  if ending.cut_off_by is some(reason) {
+    closing.hand_back(edit connection)
+    fail reason
+  }
+
+  send_owed_replies(edit connection, edit calls)
+  if ending.goodbye is some(refusal) { send(edit connection, protocol.goodbye(refusal)) }
+}
+
+fn answer_calls(edit connection: Connection, edit calls: Batch) -> Ending {
+  loop {
+    answer_next(edit connection, edit calls) catch cause {
+      return match cause {
+        Refusal(goodbye) => Ending { goodbye }
+        EndReason(reason) => ending_for(reason)
       }
     }
   }
-
-  finish(edit connection, edit calls)
-  if refusal is some(last) { send(edit connection, protocol.goodbye(last)) }
 }
 
-// Answers calls until the input ends, or returns the reason to stop at a line. A line that isn't a
-// call is one, since the client may be speaking some other protocol.
-fn answer_calls(edit connection: Connection, edit calls: Batch) -> Refusal {
-  loop {
-    pass_groups_on(edit connection, edit calls)
-    line = next_line(edit connection) else continue
-    if line.trim().is_empty() { continue }
+// Fails with a Refusal at a call too many, or at a line that isn't a call, since that client may be
+// speaking some other protocol.
+fn answer_next(edit connection: Connection, edit calls: Batch) fails Refusal | EndReason {
+  pass_groups_on(edit connection, edit calls)
+  line = next_line_in_time(edit connection) else return
+  if line.trim().is_empty() { return }
 
-    replies = calls.receive(protocol.parse_call(line)) catch refusal { return refusal }
-    for reply in replies { send(edit connection, reply) }
+  for reply in calls.receive(protocol.parse_call(line)) { send(edit connection, reply) }
+}
+
+// A shutdown takes calls until the client pauses, or until its time for work is up.
+fn next_line_in_time(edit connection: Connection) -> List<u8>? {
+  match Shutdown.stage() {
+    :not_begun => next_line(edit connection)
+    :begun => {
+      connection.idle_timeout = pause_in_shutdown
+      connection.read_timeout = pause_in_shutdown
+      next_line(edit connection) catch :idle { fail EndReason.draining }
+    }
+    :out_of_time => fail EndReason.draining
   }
 }
 
@@ -74,30 +112,18 @@ fn answer_calls(edit connection: Connection, edit calls: Batch) -> Refusal {
 // doesn't need a line ending.
 fn next_line(edit connection: Connection) -> List<u8>? {
   stage = Shutdown.stage()
-  match stage {
-    :not_begun => {}
-    :begun => {
-      connection.idle_timeout = pause_in_shutdown
-      connection.read_timeout = pause_in_shutdown
-    }
-    :out_of_time => fail EndReason.draining
-  }
-
   connection.read_line_or(
     max_line_size,
     Refiner.changed(),
     () => Refiner.has_reply() or Shutdown.stage() != stage,
-  ) catch reason {
-    match reason {
-      :closed if connection.buffered_size() > 0 => connection.read_some(max_line_size)
-      :idle if stage is :begun => fail EndReason.draining
-      else => fail reason
-    }
+  ) catch :closed {
+    if connection.buffered_size() == 0 { fail EndReason.closed }
+    connection.read_some(max_line_size)
   }
 }
 
 // Refuses the groups that can't be completed now, and refines the rest.
-fn finish(edit connection: Connection, edit calls: Batch) {
+fn send_owed_replies(edit connection: Connection, edit calls: Batch) {
   for reply in calls.refuse_waiting() { send(edit connection, reply) }
   loop {
     pass_groups_on(edit connection, edit calls)
@@ -118,16 +144,6 @@ fn send(edit connection: Connection, reply: Reply) {
 
 // The listener calls this for a connection that it turns away or ends itself.
 pub fn send_goodbye(socket: net.Conn, reason: EndReason) {
-  refusal = refusal_for(reason) else return
+  refusal = ending_for(reason).goodbye else return
   _ = Net.write(socket, protocol.goodbye(refusal).line())
-}
-
-fn refusal_for(reason: EndReason) -> Refusal? {
-  match reason {
-    :full => Refusal { code: :server_full, message: "try again later" }
-    :too_long => Refusal { code: :over_limit, message: "a line may have {max_line_size} bytes" }
-    :draining => Refusal { code: :shutting_down, message: "the server is shutting down" }
-    :idle => Refusal { code: :idle, message: "the connection was silent for too long" }
-    :stopped(_) | :closed | :aborted => none
-  }
 }
