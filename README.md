@@ -1,15 +1,30 @@
 # Radiocarbon date batches
 
-A TCP server that converts radiocarbon measurements into calendar ranges. A laboratory connects,
-supplies its calibration curve and sends its samples, each of which is answered at once. It can also
-state the order of some samples in the ground, even before it has sent them, and gets refined ranges
-for that group once they've all been dated. Or it can name the samples of a phase, such as one
-occupation of a site, and learn when that began and ended, and which samples don't fit.
+This is a TCP server that turns a laboratory's radiocarbon measurements into calendar dates. A
+measurement is looked up on a *calibration curve*, which gives the radiocarbon age of each calendar
+year. The curve wiggles, so one measurement can fit several separate stretches of time. The server
+works out each year's probability, and replies with the likeliest ranges of years.
+
+A laboratory connects, sends its curve, and then asks for any of three things:
+- A *sample* is one measurement. It's dated at once.
+- A *sequence* states the order of some samples in the ground, which can narrow their ranges.
+- A *phase* names the samples from one stretch of activity, such as one occupation of a site. The
+  reply says when that began and ended, and which samples don't fit.
+
+Sequences and phases are both called *groups*. A group may be sent before its samples, and is
+answered once they've all been dated. Connections share nothing, and nothing is saved. There's no
+sign-in or TLS.
+
+## Running it
+Build the server and start it. It runs until it gets Ctrl-C or SIGTERM.
 
     stet build
     tmp/main --listen 127.0.0.1:1950
 
-Then, in another bash:
+If it can't start, it says why on standard error. It then exits with 2 if `--listen` is missing or
+malformed, and with 1 for any other cause, such as a port that's taken.
+
+In another bash, send a curve, a sequence and its two samples, and read the four replies:
 
 ```bash
 exec 3<>/dev/tcp/127.0.0.1/1950
@@ -20,6 +35,7 @@ cat >&3 <<'END'
 {"id":"seed","call":"sample","age":260,"error":10}
 END
 head -n 4 <&3
+exec 3>&-
 ```
 
 Each sample fits three stretches of this curve, and their order rules out one for each. The replies
@@ -44,13 +60,10 @@ are wrapped here, but each is one line.
     {"youngest":318,"oldest":362,"probability":0.478019}],"agreement":100.0}]}
 ```
 
-Connections share nothing, and nothing is saved. There's no sign-in or TLS.
-
 ## The protocol
 
 Each call is a JSON object on one line, with an `id` that's a string no other call on the connection
-has. Each gets one reply with that id. The reply to a *group*, which is a sequence or a phase, can
-come after those of later calls.
+has. Each gets one reply with that id. The reply to a group can come after those of later calls.
 
 | `call` | Its fields |
 |-|-|
@@ -59,8 +72,8 @@ come after those of later calls.
 | `sequence` | `deepest_first` has the ids of sample calls, whether or not they've been sent. `probability` and `round_to` are optional. |
 | `phase` | Exactly one of `samples`, if their order is unknown, and `deepest_first`. It has the ids of three or more sample calls, as in a sequence. `probability` and `round_to` are optional. |
 
-- Calendar years are in cal BP, so a larger one is older. They're whole numbers, written as `100` and
-  not `100.0`. A range includes both ends, and ranges are listed youngest first. An error is one
+- Calendar years are in cal BP, so a larger one is older. They're whole numbers, written as `100`
+  and not `100.0`. A range includes both ends, and ranges are listed youngest first. An error is one
   standard deviation.
 - `probability` is above 0 and at most 1, and is 0.954 by default. It's rounded up to six places.
 - `round_to` is 1, 5 or 10, written as a whole number, and is 1 by default. See Rounding, below.
@@ -74,15 +87,17 @@ come after those of later calls.
   own measurement. It's 100 if the group changed nothing, and may be higher. **Laboratories distrust
   a sample under 60.** The server never refuses one for that.
 
-A refusal looks like `{"reply":"refused","id":"seed","code":"no_curve","message":"send a curve first"}`.
+A refusal looks like `{"reply":"refused","id":"seed","code":"no_curve","message":"send a curve
+first"}`.
 
 | `code` | Why |
 |-|-|
 | `bad_call`, `bad_curve` | A field is missing, unknown or out of range, a year or a name is repeated, a phase has both lists, or a curve or a group is too short or too long. |
-| `duplicate_id`, `second_curve`, `no_curve` | As they say. |
+| `duplicate_id` | An earlier call has this id. That call stands. |
+| `second_curve`, `no_curve` | The connection already has a curve, or a sample came before it had one. |
 | `off_curve` | The measurement is more than four standard deviations beyond every year of the curve. |
 | `impossible_sequence` | No choice of years from the samples' 99.99% ranges is in the stated order. |
-| `bad_member` | The group names a call that was refused, or isn't a sample. |
+| `bad_member` | The group names a call that was refused, or isn't a sample. It doesn't wait for its other samples. |
 | `incomplete_sequence` | The connection is ending, and a sample that the group names never came. |
 | `shutting_down` | The server had to stop before it could refine this group. |
 | `over_limit` | A phase is too large, a group has too many ranges, or the connection's groups name too many samples. For a line that's too long or a call too many, it has no id and ends the connection. |
@@ -112,10 +127,24 @@ anywhere on the curve, so it spreads a short occupation out: for 30 samples from
 ranges held the true year 54% of the time. Choose a sequence when order is all that links the
 samples, as with a few layers that are far apart in time.
 
-With the curve `[[0,0,10],[2000,2000,10]]` and samples of 1062±30, 1031±25 and 987±20:
+With the server running, this dates a phase of three samples whose order is unknown:
+
+```bash
+exec 3<>/dev/tcp/127.0.0.1/1950
+cat >&3 <<'END'
+{"id":"curve","call":"curve","points":[[0,0,10],[2000,2000,10]]}
+{"id":"a","call":"sample","age":1062,"error":30}
+{"id":"b","call":"sample","age":1031,"error":25}
+{"id":"c","call":"sample","age":987,"error":20}
+{"id":"hut","call":"phase","samples":["a","b","c"]}
+END
+head -n 5 <&3 | tail -n 1
+exec 3>&-
+```
+
+It prints the last of the five replies, which is the phase's:
 
 ```json
-{"id":"hut","call":"phase","samples":["a","b","c"]}
 {"reply":"phase","id":"hut","off_curve":[],
   "start":[{"youngest":991,"oldest":1545,"probability":0.954076}],
   "end":[{"youngest":498,"oldest":1046,"probability":0.954027}],
@@ -149,18 +178,32 @@ or `longest` goes up to one. A group uses its own `round_to`, and not its sample
 
 Rounding comes last. All that this page says of probabilities, flags, windows, agreements, limits
 and refusals goes by the years before rounding. So a rounded range may reach an end of the curve
-with no flag.
+with no flag, and a phase's sample may end up a few years outside the window.
 
 ### Limits
 A curve may span 100,000 years. Years, ages and errors are within a million of 0, and a sample's
 error is at least 0.001. An id may have 100 bytes. A group may have 1,000 samples and 100,000
 ranges, counting a phase's start, end and duration. A phase's number of samples times the square of
 the years in its window may be 1,000,000,000, and a larger one is `over_limit` even if it's also
-impossible. A connection's groups may name 100,000 samples in all. A connection ends at a line of
-over 8 MiB, at its 100,001st call, or after an hour of silence.
+impossible. A connection's groups may name 100,000 samples in all.
 
-On a curve of 55,000 years, a sample takes about half a millisecond, and a sequence about 4 ms for
-each of its samples. A small phase takes about 0.1 s, and one at the limit 5 to 10 s.
+A connection ends at a line of over 8 MiB, or after an hour of silence. It may also make only
+100,000 calls with different ids, and any call after the last of those ends it. Until then, calls
+that repeat an id don't count toward that limit.
+
+### How long it takes
+**Times depend on the machine.** These were measured on one with four cores, where the same call
+sometimes took nearly twice as long as at other times.
+
+| Call | The curve's span | Time |
+|-|-|-|
+| A sample | 55,000 years | about half a millisecond |
+| A sequence | 55,000 years | about 4 ms for each sample |
+| A small phase | 55,000 years | 0.1 to 0.2 s |
+| A phase of 1,000 samples, at the limit | 55,000 years | 8 to 16 s |
+| A phase of three, at the limit, such as 38010±30, 30000±30 and 20000±30 | 55,000 years | 13 to 23 s |
+| The same phase of three | 100,000 years | 19 to 34 s |
+| A sequence of 1,000 samples that each fit every year | 100,000 years | 27 to 35 s |
 
 ## The method
 The curve's ages and errors are interpolated linearly to every year. A year's probability is
@@ -181,52 +224,113 @@ divided by the sum of its own probability squared. It's rounded to one place. Th
 models or reservoir offsets, and the curve's errors are treated as independent between samples.
 
 ## What's proved, and what's tested
-The proofs run from a call that has been parsed, and is within the connection's limit on calls, to a
-reply that's ready to be written. Two things around them are only tested.
+A rule that's *proved* is stated in the code as a claim, and the compiler has shown that it holds
+for every input. One that's *tested* has only been tried on examples. These two commands check it
+all, and take several minutes:
 
-**Each year's probability** is worked out in floating point, and rounded to about twelve digits of
-the likeliest year's. The proofs take those probabilities as given, so they wouldn't notice a slip in
-the interpolation, the density, a step of a sequence's sums, any of a phase's sums or the formula for
-agreement. Those are tested against known answers, and against a plain model for sequences of up to
-98 samples and phases of up to 16. With three samples, the server and the model are both tested
-against a sum over every choice of years.
+    stet prove --thorough
+    stet test --thorough --scripts
 
-**The connection** reads and writes JSON, passes groups to a helper thread and sends the replies.
-Generated batches on two connections at once are compared with the model, reply by reply. Others are
-sent with and without `round_to`, and may differ only by the model's rounding. Others again are
-interrupted by a shutdown, and have to get a reply to each call that was taken. Generated clients
-also send, read and wait at random for up to an hour, before and after their connection ends, and
-have to get every reply. That hour is simulated. On real sockets, the scripts wait up to 8 minutes.
+The proofs begin with a call that has been parsed and is within the connection's limit on calls, and
+end with a reply that's ready to be written. They take each year's probability as given. So **the
+way that ranges are chosen is proved, but the probabilities and the networking are only tested.**
 
-| Proved | Only tested |
-|-|-|
-| A curve runs from its youngest point to its oldest. A connection uses the first good one that it sent. | Which curves are refused. |
-| The ranges in a reply, for a sample, a sequence or a phase, are within the curve and never overlap or touch. A phase's durations are from 0 to the curve's span. All that holds with any `round_to`. Before rounding, a phase's samples are within its window. | |
-| Each list of ranges holds at least the probability that its own call asked for, and its stated probabilities add up to at least that. | Rounding the request up to six places, and each range's own share. |
-| Before rounding, every year in a range is likelier than every year left out, and none is included once the likelier ones suffice. So peaks aren't joined across excluded years. | |
-| Each list of ranges is rounded as described above, by its own call's `round_to`. That loses no year, joins no two ranges, and changes no probability, flag or agreement. With 1, it changes nothing. | That 1 is the default, and that anything but 1, 5 or 10 is refused. |
-| A well-formed sample with a new id gets the ranges of its own measurement, without waiting for any other call. It's refused exactly when there's no curve, or it's over four standard deviations beyond every year. | That it isn't held up while a group is being refined. |
-| For a sample, alone or in a sequence, an end of the curve is flagged exactly when a range reaches it before rounding, the measurement is at most four standard deviations short of its age, or the sequence was found to push the sample there. | Finding that push. |
-| A group is dated from just the samples that it names, whichever call came first. With `deepest_first`, they go into its sums in the stated order. | That the sums obey that order, so that no sample is older than the one below it. |
-| Each sample of a sequence gets its own ranges and agreement, under its own id. | The same for a phase. |
-| In a phase with `samples`, the order in which they're named changes only the order in which they're listed. | |
-| A phase's window is as described above. An end of the curve is flagged exactly when the window reaches it, a range of `start` or `end` does before rounding, a measurement is at most four standard deviations short of its age, or that year is at least 1/100 as likely as the likeliest of the start (for the old end) or of the end (for the young). | |
-| A phase that's too large, or has too many ranges in its reply, never gets ranges. One that's too large, or has no stated order, is never called impossible. | How long the largest takes. |
-| A group with `deepest_first` only gets ranges if its order fits its samples' 99.99% ranges on the curve, and is only called impossible if it doesn't. | Which sample the message blames. |
-| Apart from an impossible order or a shutdown, a well-formed group with a new id is only refused if it repeats a name, names a call that isn't a dated sample, is over a limit, or still lacks a sample when the server stops waiting. | Which calls are well formed, and which groups a shutdown refuses. That the server waits until the connection ends, and that too many ranges are always refused. |
-| A group stops waiting as soon as all of its samples are dated, or a call that it names is refused or isn't a sample. | That complete groups are then refined, in order. |
-| Each call is given or owed exactly one reply, which has its id. A call that repeats an id changes nothing. | That each reply is delivered, once, even to a client that reads late or goes on sending. That a shutdown ends within 30 seconds. |
+### Ranges
+- It's proved that the ranges in every reply are within the curve, and never overlap or touch. A
+  phase's durations are from 0 to the curve's span. Before rounding, its samples are within its
+  window.
+- It's proved that each list of ranges holds at least the probability that its own call asked for,
+  and that its stated probabilities add up to at least that. Rounding the request up to six places
+  is only tested, and so is each range's own share.
+- It's proved that, before rounding, every year in a range is likelier than every year that's left
+  out, and that none is included once the likelier ones suffice. So peaks aren't joined across
+  excluded years.
+- It's proved that each list is rounded as described above, by its own call's `round_to`. That loses
+  no year, joins no two ranges, and changes no probability, flag or agreement. With 1, it changes
+  nothing. It's only tested that 1 is the default, and that anything but 1, 5 or 10 is refused.
 
-The proofs cover calls that return. They don't rule out a panic, which would reset that connection:
-indexes and arithmetic that the compiler can't prove safe are checked at run time, and so is the
+### Curves and samples
+- It's proved that a curve runs from its youngest point to its oldest, and that a connection uses
+  the first good one that it sent. Which curves are refused is only tested.
+- It's proved that a well-formed sample with a new id gets the ranges of its own measurement,
+  without waiting for any other call. It's refused exactly when there's no curve, or it's over four
+  standard deviations beyond every year. It's only tested that a sample isn't held up while a group
+  is being refined.
+
+### Flags
+- For a sample, alone or in a sequence, it's proved that an end of the curve is flagged in exactly
+  three cases. A range reaches it before rounding, the measurement is at most four standard
+  deviations short of its age, or the sequence was found to push the sample there. The rule of
+  1/3,000, which finds that push, is only tested.
+- For a phase, it's proved that the window is as described under Phases, and that an end is flagged
+  exactly when one of the rules there says so, including the rule of 1/100.
+
+### Groups
+- It's proved that a group is dated from just the samples that it names, whichever call came first.
+  With `deepest_first`, they go into its sums in the stated order. It's only tested that the sums
+  obey that order, so that no sample is older than the one below it.
+- It's proved that each sample of a sequence gets its own ranges and agreement, under its own id.
+  For a phase, that's only tested.
+- It's proved that the order in which a phase names its `samples` changes only the order in which
+  they're listed.
+- It's proved that a group with `deepest_first` only gets ranges if its order fits its samples'
+  99.99% ranges on the curve, and is only called impossible if it doesn't. Which sample the message
+  blames is only tested.
+- It's proved that a phase never gets ranges if it's too large, or its reply would have too many.
+  One that's too large, or has no stated order, is never called impossible. It's only tested that
+  every other group with too many ranges is refused, and that the largest phase finishes in time.
+- Apart from a shutdown, it's proved that a well-formed group with a new id is only refused if its
+  order is impossible, it repeats a name, it names a call that isn't a dated sample, it's over a
+  limit, or it still lacks a sample when the server stops waiting. It's only tested which calls are
+  well formed, which groups a shutdown refuses, and that the server waits until the connection ends.
+- It's proved that a group stops waiting as soon as all of its samples are dated, or a call that it
+  names is refused or isn't a sample. It's only tested that complete groups are then refined, in
+  order.
+
+### Replies
+It's proved that each call is given or owed exactly one reply, which has its id, and that a call
+that repeats an id changes nothing. It's only tested that each reply is then delivered, once, even
+to a client that reads late or goes on sending, and that a shutdown ends within 30 seconds.
+
+Generated batches on two connections at once are compared with a slow, plain model, reply by reply.
+Others are sent with and without `round_to`, and may differ only by the model's rounding. Others
+again are interrupted by a shutdown, and have to get a reply to each call that was taken. Generated
+clients also send, read and wait at random for up to an hour, before and after their connection
+ends, and have to get every reply. That hour is simulated. On real sockets, the scripts wait up to 8
+minutes.
+
+### Probabilities
+Each year's probability is worked out in floating point, and rounded to about twelve digits of the
+likeliest year's. The proofs wouldn't notice a slip in the interpolation, the density, a step of a
+sequence's sums, any of a phase's sums or the formula for agreement. Those are tested against known
+answers, and against the plain model for sequences of up to 98 samples and phases of up to 16. With
+three samples, the server and the model are both tested against a sum over every choice of years.
+
+### Panics
+The proofs cover calls that return. They don't rule out a panic, which would reset that connection.
+Indexes and arithmetic that the compiler can't prove safe are checked at run time, and so is the
 floating point. A test tries the most extreme numbers that a client may send.
 
 ## The code
-In src/, `curve`, `dating`, `ranges`, `order`, `sequence` and `phase` are the mathematics. A phase's
-probabilities come from `phase_sums` and `bounds`, in the numbers of `wide`. `rounding` widens the
-ranges for a reply. `protocol` has the messages, `batch` has one connection's calls and the rules
-for answering them, and `group` is a sequence or a phase that's complete. Only four modules ever
-wait: `talk` runs a connection, `refiner` works on its groups in the background, `shutdown` watches
-for SIGTERM, and `closing` keeps a connection open until its client is done. The files that end in
-`_spec` define the terms that the claims use, and model.tests is the plain model. The scripts in
-test/ try the built server at its limits. The one in slow/ takes 8 minutes, so it's run by hand.
+The program is in src/, and starts in `main`. NOTES.md has the rules that it must always keep.
+- **The mathematics.** `curve` is the calibration curve, `dating` dates one sample, and `ranges`
+  picks the likeliest years. `sequence` and `phase` refine the two kinds of group, `group_rules` has
+  what they share, and `order` decides whether an order is possible. A phase's probabilities come
+  from `phase_sums` and `bounds`, in the numbers of `wide`. `rounding` widens the ranges for a
+  reply.
+- **Calls and replies.** `protocol` has the messages, `batch` has one connection's calls and the
+  rules for answering them, and `group` makes the reply to a sequence or a phase that's complete.
+- **Connections.** Only these modules and `main` ever wait. `talk` runs a connection, `refiner`
+  works on its groups in the background, `shutdown` watches for SIGTERM, and `closing` keeps a
+  connection open until its client is done.
+
+The files that end in `_spec` define the terms that the claims use, and src/model.tests is the plain
+model. Both check the code by saying it again, so never merge them with it.
+
+The tests are in four places:
+- A module's own tests are in the .tests file beside it, and they share src/helpers.tests.
+- src/scenes/ runs the whole server on a simulated network and clock, with a file for each subject.
+  Start with lab.tests, which has the client that they all use.
+- The scripts in test/ try the built server at its limits, by way of harness.stet. That folder also
+  has calls.stet and curves.stet, which build calls and curves for the other tests too.
+- The script in slow/ takes 8 minutes, so it's run by hand, as its first lines say.
