@@ -87,8 +87,9 @@ has. Each gets one reply with that id. The reply to a group can come after those
   own measurement. It's 100 if the group changed nothing, and may be higher. **Laboratories distrust
   a sample under 60.** The server never refuses one for that.
 
-A refusal looks like `{"reply":"refused","id":"seed","code":"no_curve","message":"send a curve
-first"}`.
+A refusal looks like this:
+
+    {"reply":"refused","id":"seed","code":"no_curve","message":"send a curve first"}
 
 | `code` | Why |
 |-|-|
